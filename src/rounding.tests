@@ -1,0 +1,34 @@
+import math { tau }
+import ./exact { root, square_root, whole }
+
+fn power_of_ten(exponent: i32) -> Exact { whole(10).power(exponent) else panic("ten isn't zero") }
+
+test "square roots round as the processor's do" {
+  number = each(1..=40)
+  expect nearest_float(square_root(number)) == F64(number).sqrt()
+  expect nearest_float(square_root(number).negated()) == -F64(number).sqrt()
+}
+
+test "cosines are right all around the circle" {
+  order = each(7, 12, 61)
+  for exponent in 0..order {
+    expected = (tau * F64(exponent) / F64(order)).cos()
+    expect (nearest_float(root(order, exponent).real_part()) - expected).abs() < 2e-15
+  }
+}
+
+test "no digit is lost when terms almost cancel" {
+  // √2 is 1.414213562373095048 80168872420969807856967187537694...
+  near_root = whole(1_414_213_562_373_095_048).times(power_of_ten(-18))
+  expect nearest_float(square_root(2).minus(near_root)) == 8.0168872420969807856967e-19
+}
+
+test "a fraction halfway between two floats goes to the even one" {
+  expect nearest_float(whole((1 << 53) + 1)) == 9007199254740992.0
+}
+
+test "a number outside the floats keeps its sign" {
+  expect nearest_float(power_of_ten(400).negated()) == -F64.infinity()
+  expect nearest_float(power_of_ten(-400).negated()).bits() == 1 << 63
+  expect nearest_float(whole(0)).bits() == 0
+}
