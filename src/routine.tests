@@ -1,0 +1,26 @@
+import ./constants
+
+const x: Operand = :input(Input { sample: 0, part: :re })
+const y: Operand = :input(Input { sample: 0, part: :im })
+
+test "pruning drops a chain of unwanted steps, and keeps what's needed indirectly" {
+  steps: List<Step> = [
+    :add(x, y),
+    :subtract(x, y),
+    :add(:temporary(0), :temporary(1)),
+    :multiply(constants.one, :temporary(1)),
+    :negate(:temporary(3)),
+  ]
+  pruned = Routine(steps, [Output { re: y, im: :temporary(4) }]).pruned()
+
+  expect pruned.steps
+    == [:subtract(x, y), :multiply(constants.one, :temporary(0)), :negate(:temporary(1))]
+  expect pruned.outputs == [Output { re: y, im: :temporary(2) }]
+  expect pruned.counts() == Counts { additions: 1, multiplications: 1, negations: 1 }
+}
+
+test "a temporary can't be used before it's assigned" {
+  expect not is_in_order([:add(x, :temporary(0))], [])
+  expect not is_in_order([:negate(:temporary(1)), :add(x, y)], [])
+  expect not is_in_order([:add(x, y)], [Output { re: x, im: :temporary(1) }])
+}
