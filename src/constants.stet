@@ -8,8 +8,8 @@ import ./rounding
 // The id of a real number that isn't negative.
 pub type Magnitude = distinct Int
 
-// Zero is never marked as negative.
 pub data Real { magnitude: Magnitude, is_negative: Bool = false }
+  where not is_negative or magnitude != Magnitude(0), "zero isn't negative"
 
 pub const zero = Real { magnitude: Magnitude(0) }
 pub const one = Real { magnitude: Magnitude(1) }

@@ -1,0 +1,149 @@
+// Builds a routine from complex sums and scalings, and simplifies the arithmetic as it goes.
+//
+// A multiplication is put off until something needs its result. So factors in a row become one, a
+// factor of zero or one costs nothing, a sign is absorbed by the next addition, and a factor that
+// terms share is applied once to their sum. No step is ever made twice.
+import ./constants { Complex, Constants, Magnitude, Real, complex_one, one, zero }
+import ./routine { Input, Operand, Output, Routine, Step }
+
+// A real value, `factor` times `operand`.
+data Term { factor: Real, operand: Operand }
+
+const no_term = Term { factor: zero, operand: :zero }
+
+fn Term.is_zero(self) -> Bool { @factor == zero }
+
+fn Term.negated(self) -> Term { Term { ..self, factor: @factor.negated() } }
+
+// A complex value, `factor` times (re + i·im).
+pub type Signal { factor: Complex = complex_one, re: Term, im: Term }
+
+pub type Samples = real | complex
+
+pub fn sample(index: Size, samples: Samples) -> Signal {
+  re = Term { factor: one, operand: :input(Input { sample: index, part: :re }) }
+  im = match samples {
+    :real => no_term
+    :complex => Term { factor: one, operand: :input(Input { sample: index, part: :im }) }
+  }
+
+  Signal { re, im }
+}
+
+pub type Builder {
+  pub constants: Constants,
+  steps: List<Step> = [],
+  results: Map<Step, Operand> = Map(),
+}
+
+pub fn Builder.new(take constants: Constants) -> Builder { Builder { constants } }
+
+pub fn Builder.scale(edit self, factor: Complex, signal: Signal) -> Signal {
+  Signal { ..signal, factor: @constants.complex_product(factor, signal.factor) }
+}
+
+// Carries out the signal's complex multiplication, so that several sums can share it.
+pub fn Builder.settle(edit self, signal: Signal) -> Signal {
+  if signal.factor == complex_one { signal } else { @sum([signal]) }
+}
+
+// Products by the factors' real and imaginary parts are added up apart. That way two sums with
+// conjugate factors, like channels k and n - k of a transform, share all but their last steps.
+pub fn Builder.sum(edit self, signals: [Signal]) -> Signal {
+  var re_re = List<Term>(), im_im = List<Term>(), re_im = List<Term>(), im_re = List<Term>()
+  for signal in signals {
+    (re, im) = @constants.parts(signal.factor)
+    re_re.push(@scale_term(re, signal.re))
+    im_im.push(@scale_term(im, signal.im))
+    re_im.push(@scale_term(re, signal.im))
+    im_re.push(@scale_term(im, signal.re))
+  }
+
+  (a, b, c, d) = (@add_all(re_re), @add_all(im_im), @add_all(re_im), @add_all(im_re))
+  Signal { re: @add(a, b.negated()), im: @add(c, d) }
+}
+
+// Returns a routine for just these signals, and leaves the builder ready for another.
+pub fn Builder.finish(edit self, signals: [Signal]) -> Routine {
+  var outputs = List<Output>()
+  for signal in signals {
+    settled = @settle(signal)
+    outputs.push(Output { re: @signed_value(settled.re), im: @signed_value(settled.im) })
+  }
+
+  @results = Map()
+  Routine(replace(edit @steps, []), outputs).pruned()
+}
+
+fn Builder.scale_term(edit self, factor: Real, term: Term) -> Term {
+  if factor == zero or term.is_zero() { return no_term }
+  Term { ..term, factor: @constants.real_product(factor, term.factor) }
+}
+
+// Terms whose factors differ only in sign are added first, so that they share a multiplication.
+fn Builder.add_all(edit self, terms: [Term]) -> Term {
+  var groups = Map<Magnitude, Term>()
+  for term in terms {
+    if term.is_zero() { continue }
+    edit group = groups.get_or_insert(term.factor.magnitude, no_term)
+    group = @add(group, term)
+  }
+
+  var total = no_term
+  for _, group in groups { total = @add(total, group) }
+  total
+}
+
+fn Builder.add(edit self, left: Term, right: Term) -> Term {
+  if left.is_zero() { return right }
+  if right.is_zero() { return left }
+  if left.operand == right.operand {
+    return Term { ..left, factor: @constants.real_sum(left.factor, right.factor) }
+  }
+
+  if left.factor.abs() != right.factor.abs() {
+    (left_product, right_product) = (@multiplied(left), @multiplied(right))
+    return @add(left_product, right_product)
+  }
+
+  if left.factor == right.factor {
+    swapped = @results.get(:add(right.operand, left.operand))
+    if swapped is some(operand) { return Term { ..left, operand } }
+    return Term { ..left, operand: @result_of(:add(left.operand, right.operand)) }
+  }
+
+  (positive, negative) = if left.factor.is_negative { (right, left) } else { (left, right) }
+  swapped = @results.get(:subtract(negative.operand, positive.operand))
+  if swapped is some(operand) { return Term { ..negative, operand } }
+  Term { ..positive, operand: @result_of(:subtract(positive.operand, negative.operand)) }
+}
+
+// Returns the same value, with a factor of 1 or -1.
+fn Builder.multiplied(edit self, term: Term) -> Term {
+  if term.factor.abs() == one { return term }
+  operand = @result_of(:multiply(term.factor.abs(), term.operand))
+  Term { factor: one.negated_if(term.factor.is_negative), operand }
+}
+
+// An output has no later addition to absorb its sign, so its last step does that where it can.
+fn Builder.signed_value(edit self, term: Term) -> Operand {
+  if term.is_zero() { return :zero }
+  if term.factor == one { return term.operand }
+  if term.factor.abs() != one { return @result_of(:multiply(term.factor, term.operand)) }
+  if term.operand is :temporary(number) and @steps[number] is :subtract(left, right) {
+    return @result_of(:subtract(right, left))
+  }
+
+  @result_of(:negate(term.operand))
+}
+
+fn Builder.result_of(edit self, step: Step) -> Operand {
+  // Nothing is ever multiplied by 0, 1 or -1.
+  proved require if step is :multiply(factor, _) { factor != zero and factor.abs() != one }
+
+  if @results.get(step) is some(known) { return known }
+  operand: Operand = :temporary(@steps.size)
+  @steps.push(step)
+  @results[step] = operand
+  operand
+}
