@@ -1,0 +1,95 @@
+// Expands a formula into a routine, with one chosen breakdown for each transform.
+import ./builder { Builder, Samples, Signal, sample }
+import ./constants { Complex, complex_zero }
+import ./matrix { Block, Matrix, Transform }
+import ./routine { Routine }
+
+// What a routine is wanted for. A channel is a row of the formula.
+pub data Problem {
+  formula: Matrix,
+  transforms: List<Transform>,
+  channels: List<Size>,
+  samples: Samples,
+}
+
+// For each transform, the position of the breakdown to use.
+pub type Plan = List<Size>
+
+pub fn routine_for(problem: Problem, plan: Plan, edit builder: Builder) -> Routine {
+  inputs = List.filled_by(problem.formula.columns, index => sample(index, problem.samples))
+  expansion = Expansion { transforms: problem.transforms, plan }
+  outputs = expansion.apply(problem.formula, inputs, edit builder)
+  builder.finish(problem.channels.map(channel => outputs[channel]))
+}
+
+data Expansion { transforms: [Transform], plan: [Size] }
+
+fn Expansion.apply(self, formula: Matrix, inputs: [Signal], edit builder: Builder) -> List<Signal> {
+  require inputs.size == formula.columns
+
+  match formula.form {
+    :entries(rows) => apply_entries(rows, inputs, edit builder)
+    :diagonal(factors) => List.filled_by(inputs.size, at => builder.scale(factors[at], inputs[at]))
+    :permutation(sources) => sources.map(source => inputs[source])
+    :product(left, right) => {
+      middle = @apply(right.value, inputs, edit builder)
+      @apply(left.value, middle, edit builder)
+    }
+    :kronecker(outer, inner) => @apply_kronecker(outer.value, inner.value, inputs, edit builder)
+    :blocks(blocks) => @apply_blocks(blocks, formula.rows, inputs, edit builder)
+    :transform(id) => @apply(@transforms[id].breakdowns[@plan[id]].matrix, inputs, edit builder)
+  }
+}
+
+fn apply_entries(rows: [List<Complex>], inputs: [Signal], edit builder: Builder) -> List<Signal> {
+  settled = inputs.map(input => builder.settle(input))
+  rows.map(row => {
+    // A lone entry can merge with the factor that's still waiting on its input.
+    is_lone = row.count(entry => entry != complex_zero) == 1
+    var terms = List<Signal>()
+    for column, entry in row {
+      if entry == complex_zero { continue }
+      terms.push(builder.scale(entry, if is_lone { inputs[column] } else { settled[column] }))
+    }
+
+    total(terms, edit builder)
+  })
+}
+
+// Applies `inner` to each run of the inputs, and then `outer` across the runs.
+fn Expansion.apply_kronecker(
+  self,
+  outer: Matrix,
+  inner: Matrix,
+  inputs: [Signal],
+  edit builder: Builder,
+) -> List<Signal> {
+  var runs = List<List<Signal>>()
+  for run in inputs.chunks(inner.columns) { runs.push(@apply(inner, run, edit builder)) }
+
+  strides = List.filled_by(inner.rows, at => @apply(outer, runs.map(run => run[at]), edit builder))
+  List.filled_by(outer.rows * inner.rows, row => strides[row % inner.rows][row / inner.rows])
+}
+
+fn Expansion.apply_blocks(
+  self,
+  blocks: [Block],
+  rows: Size,
+  inputs: [Signal],
+  edit builder: Builder,
+) -> List<Signal> {
+  var terms = List.filled(rows, List<Signal>())
+  for block in blocks {
+    part = inputs[block.column..block.column + block.matrix.columns]
+    for row, output in @apply(block.matrix, part, edit builder) {
+      terms[block.row + row].push(output)
+    }
+  }
+
+  terms.map(row => total(row, edit builder))
+}
+
+// A single term is left as it is, so that its factor can merge with the next one.
+fn total(terms: [Signal], edit builder: Builder) -> Signal {
+  if terms is [only] { only } else { builder.sum(terms) }
+}
