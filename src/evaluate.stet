@@ -1,0 +1,78 @@
+// Evaluates what the user wrote into structured matrices.
+import ./constants { Constants }
+import ./exact { Exact, OrderTooLarge }
+import ./syntax { Clause, Expression, Location, Mistake }
+import ./value { Misuse, Value, misuse }
+
+pub type Evaluator { pub constants: Constants }
+
+pub fn Evaluator.new() -> Evaluator { Evaluator { constants: Constants() } }
+
+// The local names. A later one hides an earlier one.
+type Scope = List<Binding>
+data Binding { name: Text, value: Value }
+
+// Runs `work`, and gives its mistakes a location if they have none.
+fn located<T>(at: Location, work: fn() -> T fails Mistake | Misuse | OrderTooLarge) -> T
+    fails Mistake {
+  work() catch failure {
+    match failure {
+      Mistake(mistake) => fail mistake
+      Misuse(cause) => fail at.mistake(cause.message)
+      OrderTooLarge(cause) => fail at.mistake("{cause}")
+    }
+  }
+}
+
+fn Evaluator.evaluate(edit self, expression: Expression, scope: Scope) -> Value fails Mistake {
+  located<Value>(expression.at, () => match expression.kind {
+    :number(number) => :number(number)
+    :name(name) => @look_up(name, scope)
+    :call(name, arguments) => @call(name, @evaluate_all(arguments, scope))
+    :negation(inner) => {
+      operand = @evaluate(inner.value, scope)
+      value.apply(:times, :number(exact.whole(-1)), operand, edit @constants)
+    }
+    :binary(operator, left, right) => {
+      (a, b) = (@evaluate(left.value, scope), @evaluate(right.value, scope))
+      value.apply(operator, a, b, edit @constants)
+    }
+    :list(items) => :list(@evaluate_all(items, scope))
+    :comprehension(item, clauses) =>
+      :list(@scopes(clauses, scope).map(inner => @evaluate(item.value, inner)))
+  })
+}
+
+fn Evaluator.evaluate_all(edit self, expressions: [Expression], scope: Scope) -> List<Value> {
+  expressions.map(expression => @evaluate(expression, scope))
+}
+
+// Returns a scope for each way of satisfying the clauses.
+fn Evaluator.scopes(edit self, clauses: [Clause], scope: Scope) -> List<Scope> {
+  clause = clauses.first() else return [scope]
+  rest = clauses[1..]
+  match clause {
+    :for_each(name, list) => {
+      items = @evaluate(list, scope)
+      located(
+        list.at,
+        () => items.as_list()
+          .flat_map(item => @scopes(rest, scope + [Binding { name, value: item }])),
+      )
+    }
+    :define(name, body) => @scopes(rest, scope + [Binding { name, value: @evaluate(body, scope) }])
+    :only_if(condition) => {
+      holds = located(condition.at, () => @evaluate(condition, scope).as_condition())
+      if holds { @scopes(rest, scope) } else { [] }
+    }
+  }
+}
+
+fn Evaluator.look_up(edit self, name: Str, scope: Scope) -> Value {
+  if scope.last_where(binding => binding.name == name) is some(local) { return local.value }
+  @call(name, [])
+}
+
+fn Evaluator.call(edit self, name: Str, _arguments: [Value]) -> Value {
+  fail misuse("{name} isn't defined")
+}
