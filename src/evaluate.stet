@@ -1,4 +1,5 @@
 // Evaluates what the user wrote into structured matrices.
+import ./builtins
 import ./constants { Constants }
 import ./exact { Exact, OrderTooLarge }
 import ./syntax { Clause, Expression, Location, Mistake }
@@ -73,6 +74,7 @@ fn Evaluator.look_up(edit self, name: Str, scope: Scope) -> Value {
   @call(name, [])
 }
 
-fn Evaluator.call(edit self, name: Str, _arguments: [Value]) -> Value {
-  fail misuse("{name} isn't defined")
+fn Evaluator.call(edit self, name: Str, arguments: [Value]) -> Value {
+  builtin = builtins.named(name) else fail misuse("{name} isn't defined")
+  builtin.call(arguments, edit @constants)
 }

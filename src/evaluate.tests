@@ -33,3 +33,34 @@ expect result("[j for j in 3]") == "f:1:13: expected a list, but got 3"
 expect result("[j for j in 1..3 if j]") == "f:1:21: expected a condition, but got 1"
 expect result("[[j for j in 1..3], j]") == "f:1:21: j isn't defined"
 expect result("2 * [1]") == "f:1:3: expected a number or a matrix, but got a list"
+
+expect result("[w(4, 1) == -i, re(w(8, 1)) == 1 / sqrt(2), w(5, 10 ^ 30) == 1]")
+  == "[true, true, true]"
+
+expect result("[im(w(12, 1)), sum(1, [w(3, 1), w(3, 2)]), gcd(-12, 18)]") == "[-1/2, 0, 6]"
+expect result("[primitive_root(n) for n in 1..9 if is_prime(n)]") == "[1, 2, 2, 3]"
+expect result("-matrix([[2, 4]]) / 2 * 3") == "matrix([[-3, -6]])"
+
+expect result("diag(2, matrix([[3, 4]]), [5])")
+  == "matrix([[2, 0, 0, 0], [0, 3, 4, 0], [0, 0, 0, 5]])"
+
+expect result("blocks([[I(1), O(1, 2)], [matrix([[2, 3]]), -I(1)]])")
+  == "matrix([[1, 0, 0], [2, 3, -1]])"
+
+expect result("perm(1..2, 0) * matrix([[7], [8], [9]])") == "matrix([[8], [9], [7]])"
+expect result("kron(matrix([[1, 2]]), I(1), matrix([[1, 10]]))") == "matrix([[1, 10, 2, 20]])"
+
+expect result("I(2) * I(3)") == "f:1:6: can't multiply a matrix of 2x2 by one of 3x3"
+expect result("I(0)") == "f:1:1: expected a number from 1 to 2147483647, but got 0"
+expect result("w(8)") == "f:1:1: w takes 2 arguments, not 1"
+expect result("perm(0, 0)") == "f:1:1: 0 is in the permutation twice"
+expect result("perm(1, 2)") == "f:1:1: expected a number from 0 to 1, but got 2"
+expect result("diag([])") == "f:1:1: a matrix can't be empty"
+expect result("matrix([[1], [1, 2]])") == "f:1:1: the rows have different widths"
+expect result("blocks([[I(1)], [I(2)]])") == "f:1:1: the rows have different widths"
+expect result("blocks([[I(1), I(2)]])") == "f:1:1: the blocks in a row have different heights"
+expect result("kron(O(2^16, 1), O(2^16, 1))") == "f:1:1: a size can't be above 2147483647"
+expect result("primitive_root(8)") == "f:1:1: expected a prime, but got 8"
+
+expect result("w(2^30, 1) + w(3, 1)")
+  == "f:1:12: a constant needs a root of unity of an order above 2147483647"
