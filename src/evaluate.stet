@@ -1,13 +1,32 @@
 // Evaluates what the user wrote into structured matrices.
 import ./builtins
 import ./constants { Constants }
+import ./direct
 import ./exact { Exact, OrderTooLarge }
-import ./syntax { Clause, Expression, Location, Mistake }
+import ./library { Library }
+import ./matrix { Breakdown, Matrix, Transform }
+import ./syntax { Clause, Definition, Expression, Location, Mistake, Rule }
 import ./value { Misuse, Value, misuse }
 
-pub type Evaluator { pub constants: Constants }
+part transforms
 
-pub fn Evaluator.new() -> Evaluator { Evaluator { constants: Constants() } }
+pub type Evaluator {
+  library: Frozen<Library>,
+  pub readonly constants: Constants,
+
+  // Every transform that's been met, with all of its breakdowns.
+  pub readonly transforms: List<Transform> = [],
+  known_calls: Map<Call, Matrix> = Map(),
+
+  // The name and size of each transform whose rules are being applied, from the outermost in.
+  in_progress: List<(Text, Int)> = [],
+}
+
+pub fn Evaluator.new(take library: Library) -> Evaluator {
+  Evaluator { library: Frozen.of(library), constants: Constants() }
+}
+
+pub fn Evaluator.formula(edit self, expression: Expression) -> Matrix { @matrix(expression, []) }
 
 // The local names. A later one hides an earlier one.
 type Scope = List<Binding>
@@ -44,6 +63,10 @@ fn Evaluator.evaluate(edit self, expression: Expression, scope: Scope) -> Value 
   })
 }
 
+fn Evaluator.matrix(edit self, expression: Expression, scope: Scope) -> Matrix {
+  located(expression.at, () => @evaluate(expression, scope).as_matrix())
+}
+
 fn Evaluator.evaluate_all(edit self, expressions: [Expression], scope: Scope) -> List<Value> {
   expressions.map(expression => @evaluate(expression, scope))
 }
@@ -75,6 +98,11 @@ fn Evaluator.look_up(edit self, name: Str, scope: Scope) -> Value {
 }
 
 fn Evaluator.call(edit self, name: Str, arguments: [Value]) -> Value {
-  builtin = builtins.named(name) else fail misuse("{name} isn't defined")
-  builtin.call(arguments, edit @constants)
+  if builtins.named(name) is some(builtin) { return builtin.call(arguments, edit @constants) }
+
+  shared = @library
+  definition = shared.definitions.get(name) else fail misuse("{name} isn't defined")
+  builtins.check_arity(name, definition.parameters.size, arguments.size)
+  call = Call { name, arguments: arguments.map(argument => argument.as_number()) }
+  :matrix(@transform(call, definition) catch mistake { fail misuse("in {call}: {mistake}") })
 }

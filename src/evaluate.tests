@@ -1,4 +1,3 @@
-import ./direct
 import ./parser
 
 fn Evaluator.show(self, shown: Value) -> Text {
@@ -6,16 +5,20 @@ fn Evaluator.show(self, shown: Value) -> Text {
     :number(number) => "{number}"
     :condition(holds) => "{holds}"
     :list(items) => "[{items.map(item => @show(item)).join(", ")}]"
-    :matrix(formula) => "matrix({direct.multiply_out(formula, [], @constants)})"
+    :matrix(formula) => "matrix({direct.multiply_out(formula, @transforms, @constants)})"
   }
 }
 
-fn result(text: Str) -> Text {
-  var evaluator = Evaluator()
-  found = evaluator.evaluate(parser.parse_formula("f", text), []) catch mistake {
-    return "{mistake}"
-  }
+fn evaluator_with(rules: Str) -> Evaluator {
+  var library = Library()
+  library.add("r", rules)
+  Evaluator(library)
+}
 
+fn result(text: Str, rules: Str = "") -> Text {
+  var evaluator = evaluator_with(rules)
+  expression = parser.parse_formula("f", text)
+  found = evaluator.evaluate(expression, []) catch mistake { return "{mistake}" }
   evaluator.show(found)
 }
 
@@ -64,3 +67,52 @@ expect result("primitive_root(8)") == "f:1:1: expected a prime, but got 8"
 
 expect result("w(2^30, 1) + w(3, 1)")
   == "f:1:12: a constant needs a root of unity of an order above 2147483647"
+
+expect result("F(2)") == "matrix([[1, 1], [1, -1]])"
+expect result("F(4) * matrix([[0], [1], [0], [0]])") == result("matrix([[1], [-i], [-1], [i]])")
+expect result("L(6, 2)") == result("perm(0, 2, 4, 1, 3, 5)")
+expect result("T(4, 2)") == result("diag(1, 1, 1, -i)")
+expect result("A * A", "transform A = diag(3)") == "matrix([[9]])"
+expect result("A(0)", "transform A(n) = diag(1 / n)") == "f:1:1: in A(0): r:1:25: division by zero"
+
+fn breakdowns(text: Str, rules: Str) -> List<Text> {
+  var evaluator = evaluator_with(rules)
+  _ = evaluator.formula(parser.parse_formula("f", text))
+  evaluator.transforms.map(transform => {
+    "{transform.label}: {transform.breakdowns.map(breakdown => breakdown.label).join("; ")}"
+  })
+}
+
+test "a rule gives a breakdown for each way to satisfy its clauses" {
+  rules = """
+    transform A(n) = I(n)
+    rule split: A(n) for k in 2..n - 1 if n % k == 0 => kron(A(k), A(n / k))
+    rule three: A(3) => diag(1, A(2))
+    """
+  expect breakdowns("A(6)", rules) == [
+    "A(2): its definition",
+    "A(3): three; its definition",
+    "A(6): split, k = 2; split, k = 3; its definition",
+  ]
+}
+
+test "a name that's repeated in the patterns has to match twice" {
+  rules = "rule whole: L(n, n) => I(n)"
+  expect breakdowns("L(4, 4) * L(4, 2)", rules)
+    == ["L(4, 4): whole; its definition", "L(4, 2): its definition"]
+}
+
+test "rules that go in circles or grow still end" {
+  rules = """
+    transform A(n) = I(n)
+    rule same: A(n) => A(n)
+    rule grow: A(n) => blocks([[I(n), O(n, n)]]) * A(2 * n) * blocks([[I(n)], [O(n, n)]])
+    """
+  expect breakdowns("A(2)", rules) == ["A(2): same; grow; its definition"]
+}
+
+expect result("F(2)", "rule lazy: F(n) => I(n)")
+  == "f:1:1: in F(2): r:1:6: rule lazy is wrong: row 0, column 1 is 0 and not 1"
+
+expect result("F(2)", "rule big: F(n) => I(3)")
+  == "f:1:1: in F(2): r:1:6: rule big is wrong: its matrix is 3x3 and not 2x2"

@@ -15,7 +15,7 @@ pub fn misuse(message: Str) -> Misuse { Misuse { message } }
 
 pub fn too_large() -> Misuse { misuse("a size can't be above {max_positive}") }
 
-fn Value.description(self) -> Text {
+pub fn Value.description(self) -> Text {
   match self {
     :number(number) => "{number}"
     :matrix(inner) => "a matrix of {inner.shape()}"
