@@ -29,8 +29,13 @@ pub fn Evaluator.new(take library: Library) -> Evaluator {
 pub fn Evaluator.formula(edit self, expression: Expression) -> Matrix { @matrix(expression, []) }
 
 // The local names. A later one hides an earlier one.
-type Scope = List<Binding>
-data Binding { name: Text, value: Value }
+type Scope = List<Frozen<Binding>>
+data Binding { name: Text, meaning: Value }
+
+fn bind(take scope: Scope, name: Str, take meaning: Value) -> Scope {
+  scope.push(Frozen.of(Binding { name, meaning }))
+  scope
+}
 
 // Runs `work`, and gives its mistakes a location if they have none.
 fn located<T>(at: Location, work: fn() -> T fails Mistake | Misuse | OrderTooLarge) -> T
@@ -80,11 +85,10 @@ fn Evaluator.scopes(edit self, clauses: [Clause], scope: Scope) -> List<Scope> {
       items = @evaluate(list, scope)
       located(
         list.at,
-        () => items.as_list()
-          .flat_map(item => @scopes(rest, scope + [Binding { name, value: item }])),
+        () => items.as_list().flat_map(item => @scopes(rest, bind(scope, name, item))),
       )
     }
-    :define(name, body) => @scopes(rest, scope + [Binding { name, value: @evaluate(body, scope) }])
+    :define(name, body) => @scopes(rest, bind(scope, name, @evaluate(body, scope)))
     :only_if(condition) => {
       holds = located(condition.at, () => @evaluate(condition, scope).as_condition())
       if holds { @scopes(rest, scope) } else { [] }
@@ -93,7 +97,7 @@ fn Evaluator.scopes(edit self, clauses: [Clause], scope: Scope) -> List<Scope> {
 }
 
 fn Evaluator.look_up(edit self, name: Str, scope: Scope) -> Value {
-  if scope.last_where(binding => binding.name == name) is some(local) { return local.value }
+  if scope.last_where(binding => binding.name == name) is some(local) { return local.meaning }
   @call(name, [])
 }
 

@@ -86,7 +86,11 @@ fn Expansion.apply_blocks(
     }
   }
 
-  terms.map(row => total(row, edit builder))
+  terms.map(row => {
+    // A term is likely to be in another row's sum too, as in a butterfly.
+    settled = if row.size == 1 { row } else { row.map(term => builder.settle(term)) }
+    total(settled, edit builder)
+  })
 }
 
 // A single term is left as it is, so that its factor can merge with the next one.

@@ -4,6 +4,7 @@ import ./parser
 import ./syntax { Clause, Definition, Expression, Location, Rule }
 
 const standard_transforms: Str = embed "standard/transforms.rules"
+const standard_rules: Str = embed "standard/breakdowns.rules"
 
 pub type Library {
   pub readonly definitions: Map<Text, Definition> = Map(),
@@ -15,6 +16,10 @@ pub fn Library.new() -> Library {
   var library = Library {}
   library.add("standard transforms", standard_transforms) catch mistake { panic("{mistake}") }
   library
+}
+
+pub fn Library.add_standard_rules(edit self) {
+  @add("standard rules", standard_rules) catch mistake { panic("{mistake}") }
 }
 
 // A definition can only use transforms that are defined before it, so none is circular.

@@ -14,9 +14,7 @@ fn Evaluator.transform(edit self, call: Call, definition: Definition) -> Matrix 
   if @known_calls.get(call) is some(known) { return known }
 
   var scope = Scope()
-  for at, name in definition.parameters {
-    scope.push(Binding { name, value: :number(call.arguments[at]) })
-  }
+  for at, name in definition.parameters { scope = bind(scope, name, :number(call.arguments[at])) }
 
   defined = @matrix(definition.body, scope)
 
@@ -64,7 +62,7 @@ fn Evaluator.match_patterns(edit self, rule: Rule, call: Call) -> Scope? {
   var scope = Scope()
   for at, pattern in rule.patterns {
     if pattern.kind is :name(name) and not scope.any(binding => binding.name == name) {
-      scope.push(Binding { name, value: :number(call.arguments[at]) })
+      scope = bind(scope, name, :number(call.arguments[at]))
     } else if located(pattern.at, () => @evaluate(pattern, scope).as_number())
         != call.arguments[at] {
       return none
@@ -79,7 +77,7 @@ fn label(rule: Rule, scope: Scope) -> Text {
   var text = rule.name
   for binding in scope {
     if rule.clauses.any(clause => clause is :for_each(name, _) and name == binding.name) {
-      text += ", {binding.name} = {binding.value.description()}"
+      text += ", {binding.name} = {binding.meaning.description()}"
     }
   }
 
