@@ -21,6 +21,11 @@ expect_text() {
 expect_exit 0 "$PROGRAM" 'F(8)'
 expect_text out '52 additions, 4 multiplications'
 
+echo 'transform A = F(2)' > first
+echo 'transform B = kron(A, A)' > second
+expect_exit 0 "$PROGRAM" B -r first --rules second
+expect_text out '16 additions, 0 multiplications'
+
 expect_exit 2 "$PROGRAM" 'F(8)' --rules missing
 expect_text err 'no such file or folder'
 
