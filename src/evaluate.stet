@@ -78,17 +78,17 @@ fn Evaluator.evaluate_all(edit self, expressions: [Expression], scope: Scope) ->
 
 // Returns a scope for each way of satisfying the clauses.
 fn Evaluator.scopes(edit self, clauses: [Clause], scope: Scope) -> List<Scope> {
-  clause = clauses.first() else return [scope]
+  clause = clauses.first() else return [copy scope]
   rest = clauses[1..]
   match clause {
     :for_each(name, list) => {
       items = @evaluate(list, scope)
       located(
         list.at,
-        () => items.as_list().flat_map(item => @scopes(rest, bind(scope, name, item))),
+        () => items.as_list().flat_map(item => @scopes(rest, bind(copy scope, name, copy item))),
       )
     }
-    :define(name, body) => @scopes(rest, bind(scope, name, @evaluate(body, scope)))
+    :define(name, body) => @scopes(rest, bind(copy scope, name, @evaluate(body, scope)))
     :only_if(condition) => {
       holds = located(condition.at, () => @evaluate(condition, scope).as_condition())
       if holds { @scopes(rest, scope) } else { [] }
@@ -104,7 +104,7 @@ fn Evaluator.look_up(edit self, name: Str, scope: Scope) -> Value {
 fn Evaluator.call(edit self, name: Str, arguments: [Value]) -> Value {
   if builtins.named(name) is some(builtin) { return builtin.call(arguments, edit @constants) }
 
-  shared = @library
+  shared = copy @library
   definition = shared.definitions.get(name) else fail misuse("{name} isn't defined")
   builtins.check_arity(name, definition.parameters.size, arguments.size)
   call = Call { name, arguments: arguments.map(argument => argument.as_number()) }

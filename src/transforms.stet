@@ -41,7 +41,7 @@ fn Evaluator.transform(edit self, call: Call, definition: Definition) -> Matrix 
 }
 
 fn Evaluator.apply_rules(edit self, call: Call, defined: Matrix) -> List<Breakdown> {
-  shared = @library
+  shared = copy @library
   var breakdowns = List<Breakdown>()
   for rule in shared.rules {
     matched = @match_patterns(rule, call) else continue
