@@ -29,7 +29,8 @@ rule five: F(5)
   => fold * diag(cosines, i * sines) * fold
 
 # Rader: in the order of a primitive root's powers, a prime size is a convolution of size n - 1.
-rule rader: F(n) if is_prime(n) if n > 11
+# Its constants are long sums of roots, which make the exact check slow for larger primes than these.
+rule rader: F(n) if is_prime(n) if n >= 13 if n <= 43
   let m = n - 1
   let g = primitive_root(n)
   let spectrum = [sum([w(n, g ^ j) * w(m, -j * k) for j in 0..m - 1]) / m for k in 1..m - 1]
