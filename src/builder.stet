@@ -120,6 +120,8 @@ fn Builder.add(edit self, left: Term, right: Term) -> Term {
 
 // Returns the same value, with a factor of 1 or -1.
 fn Builder.multiplied(edit self, term: Term) -> Term {
+  proved require not term.is_zero()
+
   if term.factor.abs() == one { return term }
   operand = @result_of(:multiply(term.factor.abs(), term.operand))
   Term { factor: one.negated_if(term.factor.is_negative), operand }

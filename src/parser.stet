@@ -173,7 +173,21 @@ fn Parser.number(edit self) -> Exact {
   if not @input.rest.starts_with("..") and @input.eat(".") { figures += @input.eat_while(digits) }
 
   numerator = Integer.parse_decimal(figures, figures.size) else panic("these are all digits")
-  exact.fraction(numerator, Integer.from_int(10).pow(figures.size - whole_size))
+  exponent = @exponent() - (figures.size - whole_size)
+  ten = Integer.from_int(10)
+  exact.fraction(numerator.mul(ten.pow(max(exponent, 0))), ten.pow(max(-exponent, 0)))
+}
+
+// Reads the end of a number such as 1.5e-3, and returns 0 if there's none.
+fn Parser.exponent(edit self) -> Int {
+  if not (@input.eat("e") or @input.eat("E")) { return 0 }
+
+  start = @input.offset()
+  _ = @input.eat("-") or @input.eat("+")
+  @input.skip_while(digits)
+  exponent = @input.text_since(start).to_int() else fail @expected("an exponent")
+  if i32.of(exponent) is none { fail @expected("a smaller exponent") }
+  exponent
 }
 
 fn Parser.name(edit self) -> Text {

@@ -23,6 +23,10 @@ expect reading("(a + 0.250) * 2 <= b # why") == "(((a+1/4)*2)<=b)"
 expect reading("f([], [1], [1, 2,],)") == "f([], [1], [1, 2])"
 expect reading("[format for j in js let k = j if k > 1]") == "[format with 3 clauses]"
 
+expect reading("[1.5e-3, 2E+2, 0.25e1]") == "[3/2000, 200, 5/2]"
+expect reading("1e") == "f:1:3: expected an exponent"
+expect reading("1e9999999999") == "f:1:13: expected a smaller exponent"
+
 expect reading("F(8") == "f:1:4: expected ')'"
 expect reading("F(8) *\n  ") == "f:2:3: expected a number, a name or a list"
 expect reading("F(8) F(8)") == "f:1:6: expected an operator or the end of the formula"
