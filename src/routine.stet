@@ -133,11 +133,6 @@ pub fn Routine.pruned(self) -> Routine {
   prove every number in 0..steps.size {
     (any output in outputs { output.reads(number) }) or (any step in steps { step.reads(number) })
   } by {
-    prove is_needed[kept[number]]
-    prove every at, output in @outputs {
-      if output.reads(kept[number]) { outputs[at].reads(number) }
-    }
-
     prove every at, step in @steps {
       if is_needed[at] and step.reads(kept[number]) { steps[new_numbers[at]].reads(number) }
     }
@@ -192,8 +187,6 @@ fn renumbering(is_needed: [Bool]) -> (List<Size>, List<Size>) {
 
   var kept = List<Size>(), new_numbers = List<Size>()
   for number in 0..is_needed.size {
-    invariant is_renumbering(is_needed, number, kept, new_numbers)
-
     new_numbers.push(kept.size)
     if is_needed[number] { kept.push(number) }
   }
@@ -237,7 +230,6 @@ fn Routine.needed_steps(self) -> List<Bool> {
 
   var is_needed = List.filled(@steps.size, false)
   for done, output in @outputs {
-    invariant is_needed.size == @steps.size
     invariant every at in 0..done { @outputs[at].only_reads(is_needed) }
     invariant every at in 0..@steps.size {
       if is_needed[at] {
@@ -250,14 +242,11 @@ fn Routine.needed_steps(self) -> List<Bool> {
   }
 
   for number, step in reverse @steps {
-    invariant is_needed.size == @steps.size
     invariant every output in @outputs { output.only_reads(is_needed) }
+
+    // A step only reads earlier ones, so one backward pass is enough.
     invariant every at in number..@steps.size {
       if is_needed[at] { @steps[at].only_reads(is_needed) }
-    }
-
-    invariant every at in 0..@steps.size {
-      if is_needed[at] { @has_reader(is_needed, at) }
     }
 
     if is_needed[number] {

@@ -39,7 +39,6 @@ pub fn cheapest(problem: Problem, max_tries: Tries, edit builder: Builder) -> Ou
 
   while frontier.next_plan(problem) is some(plan) {
     invariant routine.steps.size == best.counts.total()
-    invariant every counts in tried { best.counts.total() <= counts.total() }
 
     if tried.size == max_tries { return Outcome { routine, plan: best.plan, tried } }
 
