@@ -61,8 +61,10 @@ def check_values(source, size, channels, is_real, entry):
             assert error < 1e-14, f"sample {sample}, channel {channel} is off by {error}"
 
 
-def check(size, formula=None, channels=None, is_real=False, window=lambda sample: 1):
-    command = [os.environ["PROGRAM"], formula or f"F({size})", "--tries", "60"]
+def check(
+    size, formula=None, channels=None, is_real=False, window=lambda sample: 1, period=None, options=()
+):
+    command = [os.environ["PROGRAM"], formula or f"F({size})", "--tries", "60", *options]
     if channels:
         command += ["--channels", ",".join(map(str, channels))]
     if is_real:
@@ -70,7 +72,8 @@ def check(size, formula=None, channels=None, is_real=False, window=lambda sample
     print(*command[1:], flush=True)
 
     def entry(channel, sample):
-        return window(sample) * cmath.exp(-1j * math.tau * (channel * sample % size) / size)
+        n = period or size
+        return window(sample) * cmath.exp(-1j * math.tau * (channel * sample % n) / n)
 
     source = subprocess.run(command, stdout=subprocess.PIPE, text=True, check=True).stdout
     check_text(source)
@@ -92,4 +95,14 @@ check(
     16,
     "F(16) # with a Hann window \\\n * diag([(1 - re(w(16, j))) / 2 for j in 0..15])",
     window=lambda sample: math.sin(math.pi * sample / 16) ** 2,
+)
+example = pathlib.Path(__file__).parent.parent / "examples/filter_bank.rules"
+check(
+    64,
+    "Bank(16, 4)",
+    channels=range(2, 6),
+    is_real=True,
+    window=lambda sample: math.sin(math.pi * sample / 64) ** 2,
+    period=16,
+    options=["--rules", example, "--no-standard-rules"],
 )
