@@ -13,3 +13,14 @@
 5. An operation is removed only when no channel that I asked for needs it, and none is left that they don't need.
 6. A permutation costs no arithmetic.
 7. The search stays within its bound, and I get the cheapest routine that it tried.
+
+## Other rules
+- A subtraction counts as an addition. Loads, stores and the sign of a constant are free.
+- Of routines that cost the same, the first one tried wins. The search starts from the first rule that applies to each transform, and the user's rules come before the standard ones.
+- Within one routine, every use of a transform such as `F(4)` is broken down in the same way.
+- Inside its own breakdown, a transform is only broken down again if it's smaller. Otherwise its definition is used, so rules can't loop.
+- A wrong rule stops the run, even if the search wouldn't have chosen it. A rule that applies to nothing in the formula only has its names checked.
+- A definition can only use transforms that are defined before it, and no name can be defined twice. A transform's arguments are numbers.
+- Constants are printed as the nearest double, so one that's very near 1 appears as a multiplication by `1.0`. One that would be printed as zero or infinity is refused.
+- Sizes, the ends of ranges, exponents and the orders of roots of unity have to fit in 32 signed bits, and expressions can nest 1,000 deep.
+- A formula that starts with a minus sign has to come after `--`.
