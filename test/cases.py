@@ -1,0 +1,55 @@
+"""The routines that printed.py reads and compiled.py runs, each with the matrix that it should have."""
+import cmath
+import math
+import os
+import pathlib
+import subprocess
+
+
+class Case:
+    def __init__(
+        self, size, formula=None, channels=None, is_real=False, window=None, period=None, options=()
+    ):
+        self.size, self.is_real = size, is_real
+        self.channels = channels or range(size)
+        self.window = window or (lambda sample: 1)
+        self.period = period or size
+        self.arguments = [formula or f"F({size})", "--tries", "60", *options]
+        if channels:
+            self.arguments += ["--channels", ",".join(map(str, channels))]
+        if is_real:
+            self.arguments += ["--real"]
+
+    def entry(self, channel, sample):
+        steps = channel * sample % self.period
+        return self.window(sample) * cmath.exp(-1j * math.tau * steps / self.period)
+
+    def source(self):
+        print(*self.arguments, flush=True)
+        command = [os.environ["PROGRAM"], *self.arguments]
+        return subprocess.run(command, stdout=subprocess.PIPE, text=True, check=True).stdout
+
+
+SIZES = [*range(1, 22), 32, 60, 64]
+EXAMPLE = pathlib.Path(__file__).parent.parent / "examples/filter_bank.rules"
+CASES = [
+    *(Case(size) for size in SIZES),
+    *(Case(size, channels=range(size // 2 + 1), is_real=True) for size in SIZES),
+    *(Case(size, channels=range(size - 1, -1, -5)) for size in SIZES),
+    Case(256),
+    Case(12, "F(12) / sqrt(12)", window=lambda sample: 12**-0.5),
+    Case(
+        16,
+        "F(16) # with a Hann window \\\n * diag([(1 - re(w(16, j))) / 2 for j in 0..15])",
+        window=lambda sample: math.sin(math.pi * sample / 16) ** 2,
+    ),
+    Case(
+        64,
+        "Bank(16, 4)",
+        channels=range(2, 6),
+        is_real=True,
+        window=lambda sample: math.sin(math.pi * sample / 64) ** 2,
+        period=16,
+        options=["--rules", EXAMPLE, "--no-standard-rules"],
+    ),
+]
