@@ -58,9 +58,18 @@ pub data Counts { additions: Size, multiplications: Size, negations: Size }
 
 pub fn Counts.total(self) -> Int { @additions + @multiplications + @negations }
 
+pub spec fn Routine.multiplication_count(self) -> Int {
+  @steps.count(step => step is :multiply(_, _))
+}
+
 pub fn Routine.counts(self) -> Counts {
   // No step is missed or counted twice.
   claim result.total() == @steps.size
+
+  // Each is counted as what it is.
+  claim result.additions == @steps.count(step => step is :add(_, _) | :subtract(_, _))
+  claim result.multiplications == @multiplication_count()
+  claim result.negations == @steps.count(step => step is :negate(_))
 
   Counts {
     additions: @steps.count(step => step is :add(_, _) | :subtract(_, _)),

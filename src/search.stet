@@ -23,12 +23,30 @@ fn Trial.cost(self) -> (Int, Int) { (@counts.total(), @counts.multiplications) }
 
 fn is_cheaper(a: Trial, b: Trial) -> Bool { a.cost() < b.cost() }
 
+// Whether `a` has fewer operations than `b`, or as many with fewer multiplications.
+pub spec fn beats(a: Routine, b: Routine) -> Bool {
+  a.steps.size < b.steps.size
+    or (a.steps.size == b.steps.size and a.multiplication_count() < b.multiplication_count())
+}
+
 pub fn cheapest(problem: Problem, max_tries: Tries, edit builder: Builder) -> Outcome {
   claim routine_for.calls.size <= max_tries
   claim if succeeds { result.tried.size == routine_for.calls.size }
   claim if succeeds { result.is_exhaustive or result.tried.size == max_tries }
   claim if succeeds {
     every counts in result.tried { result.routine.steps.size <= counts.total() }
+  }
+
+  // No routine that was built beats the winner.
+  claim if succeeds {
+    every routine_for returned built { not beats(built, result.routine) }
+  }
+
+  // The winner was built for this problem, from the plan that's reported.
+  claim if succeeds {
+    any routine_for(posed, plan, _) returned built {
+      posed == problem and plan == result.plan and built == result.routine
+    }
   }
 
   first = Plan.filled(problem.transforms.size, 0)
@@ -39,6 +57,11 @@ pub fn cheapest(problem: Problem, max_tries: Tries, edit builder: Builder) -> Ou
 
   while frontier.next_plan(problem) is some(plan) {
     invariant routine.steps.size == best.counts.total()
+    invariant routine.multiplication_count() == best.counts.multiplications
+    invariant every routine_for returned built { not beats(built, routine) }
+    invariant any routine_for(posed, chosen, _) returned built {
+      posed == problem and chosen == best.plan and built == routine
+    }
 
     if tried.size == max_tries { return Outcome { routine, plan: best.plan, tried } }
 

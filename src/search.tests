@@ -1,8 +1,30 @@
 import ./builder { Samples }
 import ./check
+import ./constants { Constants }
 import ./evaluate { Evaluator }
 import ./library { Library }
 import ./parser
+
+fn pose(
+  text: Str,
+  rules: Str = "",
+  channels: List<Size>? = none,
+  samples: Samples = :complex,
+) -> (Problem, Constants) {
+  var library = Library()
+  library.add("r", rules)
+  library.add_standard_rules()
+  var evaluator = Evaluator(library)
+  formula = evaluator.formula(parser.parse_formula("f", text))
+  problem = Problem {
+    channels: channels else List<Size>.filled_by(formula.rows, row => row),
+    formula,
+    transforms: evaluator.transforms,
+    samples,
+  }
+
+  (problem, evaluator.constants)
+}
 
 // Also compares the winner with the direct matrix.
 fn search(
@@ -11,18 +33,8 @@ fn search(
   channels: List<Size>? = none,
   samples: Samples = :complex,
 ) -> Outcome {
-  var library = Library()
-  library.add_standard_rules()
-  var evaluator = Evaluator(library)
-  formula = evaluator.formula(parser.parse_formula("f", "F({size})"))
-  problem = Problem {
-    formula,
-    transforms: evaluator.transforms,
-    channels: channels else List<Size>.filled_by(size, row => row),
-    samples,
-  }
-
-  var builder = Builder(evaluator.constants)
+  (problem, constants) = pose("F({size})", "", channels, samples)
+  var builder = Builder(constants)
   outcome = cheapest(problem, max_tries, edit builder)
   _ = check.compare(outcome.routine, problem, edit builder.constants)
   outcome
@@ -82,4 +94,68 @@ test "another try never makes a routine dearer" (
   fewer = search(size, tries, [Int(channel) % size], samples)
   more = search(size, tries + 1, [Int(channel) % size], samples)
   expect more.routine.steps.size <= fewer.routine.steps.size
+}
+
+// Searches a transform that has just these two breakdowns, for real samples.
+fn contest(first: Str, second: Str) -> Outcome {
+  (problem, constants) = pose("A", "transform A = {second} rule r: A => {first}", samples: :real)
+  var builder = Builder(constants)
+  cheapest(problem, 9, edit builder)
+}
+
+test "a tie in operations goes to fewer multiplications, whichever is tried first" {
+  doubling = "matrix([[2, 1]])"
+  adding_twice = "matrix([[1, 1]]) * matrix([[1, 1], [1, 0]])"
+  (first, second) = each((doubling, adding_twice), (adding_twice, doubling))
+  outcome = contest(first, second)
+  expect outcome.tried.has(Counts { additions: 1, multiplications: 1, negations: 0 })
+  expect outcome.routine.counts() == Counts { additions: 2, multiplications: 0, negations: 0 }
+}
+
+test "fewer operations win, even with more multiplications" {
+  tripling = "matrix([[3, 1]])"
+  adding_thrice = "matrix([[1, 1]]) * matrix([[1, 1], [0, 1]]) * matrix([[1, 1], [1, 0]])"
+  (first, second) = each((tripling, adding_thrice), (adding_thrice, tripling))
+  outcome = contest(first, second)
+  expect outcome.tried.has(Counts { additions: 3, multiplications: 0, negations: 0 })
+  expect outcome.routine.counts() == Counts { additions: 1, multiplications: 1, negations: 0 }
+}
+
+test "of routines that cost the same, the first wins" {
+  from_left = "matrix([[1, 1, 1]])"
+  from_right = "matrix([[1, 1, 1]]) * perm(2, 1, 0)"
+  (first, second) = each((from_left, from_right), (from_right, from_left))
+  outcome = contest(first, second)
+  expect outcome.tried is [a, b] and a == b
+  expect outcome.plan == [0]
+}
+
+// The model: each combination of choices, even for transforms that it leaves unused.
+fn all_plans(problem: Problem) -> List<Plan> {
+  var plans: List<Plan> = [[]]
+  for transform in problem.transforms {
+    choices = List<Size>.filled_by(transform.breakdowns.size, choice => choice)
+    plans = plans.flat_map(plan => choices.map(choice => plan + [choice]))
+  }
+
+  plans
+}
+
+test "with none left to try, no combination of breakdowns is cheaper" {
+  channels: List<Size>? = if each(true, false) { [1, 2] } else { none }
+  (problem, constants) =
+    pose(each("F(6)", "F(8)", "kron(F(3), F(4))", "diag(F(5), F(4) * F(4))"), "", channels)
+  var builder = Builder(constants)
+  outcome = cheapest(problem, 500, edit builder)
+  expect outcome.is_exhaustive
+  for plan in all_plans(problem) {
+    routine = routine_for(problem, plan, edit builder)
+    expect outcome.tried.has(routine.counts())
+    expect outcome.routine.steps.size <= routine.steps.size
+  }
+}
+
+test "each breakdown is tried once" {
+  // F(8) has its definition, and five breakdowns that each use one of the four of F(4).
+  expect search(8, 99) is Outcome { tried, is_exhaustive: true, .. } and tried.size == 1 + 5 * 4
 }
