@@ -8,6 +8,8 @@ import ./exact { Exact }
 import ./expand { Problem }
 import ./routine { Input, Operand, Part, Routine }
 
+const i = exact.imaginary_unit()
+
 // `worst_error` is the furthest that an output strayed when the routine was run in floats.
 pub data Agreement { unit_inputs: Size, worst_error: F64 }
 
@@ -20,36 +22,91 @@ pub Mismatch is Shown {
   }
 }
 
-pub fn compare(routine: Routine, problem: Problem, edit constants: Constants) -> Agreement {
+pub fn compare(routine: Routine, problem: Problem, constants: Constants) -> Agreement {
   require routine.outputs.size == problem.channels.size
+
+  // Every requested channel is right for a 1 in each sample, and an i in each complex one.
+  claim if succeeds {
+    rows = direct.multiply_out(problem.formula, problem.transforms, constants)
+    every input: Input {
+      if is_input_of(problem, input) {
+        responses(routine, input, constants) returns found
+          and every at, channel in problem.channels { is_right(found, at, rows, channel, input) }
+      }
+    }
+  }
+
+  claim if succeeds { result.unit_inputs == input_count(problem) }
 
   rows = direct.multiply_out(problem.formula, problem.transforms, constants)
   inputs = unit_inputs(problem)
-  i = exact.imaginary_unit()
-  var worst_error = 0.0
-  for input in inputs {
-    values = run(routine, input, constants)
-    for at, channel in problem.channels {
-      entry = rows[channel][input.sample]
-      expected = if input.part == :re { entry } else { entry.times(i) }
-      re = values[slot(routine.outputs[at].re, input)]
-      im = values[slot(routine.outputs[at].im, input)]
-      found = re.exact.plus(im.exact.times(i))
-      if found != expected { fail Mismatch { input, channel, found, expected } }
+  var worst_error = 0.0, entries = copy constants  // This rounds each distinct entry just once.
+  for done, input in inputs {
+    invariant every earlier in inputs[..done] {
+      responses(routine, earlier, constants) returns known
+        and every at, channel in problem.channels { is_right(known, at, rows, channel, earlier) }
+    }
 
-      id = constants.complex(expected)
-      (expected_re, expected_im) = constants.parts(id)
-      worst_error = max(worst_error, (re.rounded - constants.rounded(expected_re)).abs())
-      worst_error = max(worst_error, (im.rounded - constants.rounded(expected_im)).abs())
+    outputs = responses(routine, input, constants)
+    for at, channel in problem.channels {
+      invariant every earlier in 0..at {
+        is_right(outputs, earlier, rows, problem.channels[earlier], input)
+      }
+
+      expected = response_to(input.part, rows[channel][input.sample])
+      found = outputs[at]
+      if found.exact != expected {
+        fail Mismatch { input, channel, found: found.exact, expected }
+      }
+
+      id = entries.complex(expected)
+      (expected_re, expected_im) = entries.parts(id)
+      worst_error = max(worst_error, (found.re - entries.rounded(expected_re)).abs())
+      worst_error = max(worst_error, (found.im - entries.rounded(expected_im)).abs())
     }
   }
 
   Agreement { unit_inputs: inputs.size, worst_error }
 }
 
+// Whether output `at` is what the matrix gives in this channel for this unit input.
+spec fn is_right(
+  found: [Response],
+  at: Int,
+  rows: direct.Rows,
+  channel: Int,
+  input: Input,
+) -> Bool {
+  found.get(at) is some(output)
+    and rows.get(channel) is some(row)
+    and row.get(input.sample) is some(entry)
+    and if input.part == :re {
+      output.exact == entry
+    } else {
+      entry.times(i) returns turned and output.exact == turned
+    }
+}
+
+spec fn is_input_of(problem: Problem, input: Input) -> Bool {
+  input.sample < problem.formula.columns and (input.part == :re or problem.samples == :complex)
+}
+
+spec fn input_count(problem: Problem) -> Int {
+  if problem.samples == :real { problem.formula.columns } else { 2 * problem.formula.columns }
+}
+
 fn unit_inputs(problem: Problem) -> List<Input> {
+  claim every input: Input { result.has(input) == is_input_of(problem, input) }
+  claim result.size == input_count(problem)
+
   var inputs = List<Input>()
   for sample in 0..problem.formula.columns {
+    invariant every input: Input {
+      inputs.has(input) == (input.sample < sample and is_input_of(problem, input))
+    }
+
+    invariant inputs.size == if problem.samples == :real { sample } else { 2 * sample }
+
     inputs.push(Input { sample, part: :re })
     if problem.samples == :complex { inputs.push(Input { sample, part: :im }) }
   }
@@ -57,7 +114,24 @@ fn unit_inputs(problem: Problem) -> List<Input> {
   inputs
 }
 
-// A real value, worked out exactly and also as the printed code would.
+// What an entry of the matrix makes of a sample that's 1 or i.
+fn response_to(unit: Part, entry: Exact) -> Exact {
+  if unit == :re { entry } else { entry.times(i) }
+}
+
+// A channel's value, worked out exactly and also as the printed code would.
+data Response { exact: Exact, re: F64, im: F64 }
+
+fn responses(routine: Routine, unit: Input, constants: Constants) -> List<Response> {
+  values = run(routine, unit, constants)
+  routine.outputs.map(output => {
+    re = values[slot(output.re, unit)]
+    im = values[slot(output.im, unit)]
+    Response { exact: re.exact.plus(im.exact.times(i)), re: re.rounded, im: im.rounded }
+  })
+}
+
+// A real value, worked out in the same two ways.
 data Value { exact: Exact, rounded: F64 }
 
 // Where `run` keeps an operand's value: zero and one come first, and then the temporaries.

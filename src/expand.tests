@@ -74,7 +74,7 @@ test "any formula's routine equals its direct matrix" (
 
   problem = Problem { formula, transforms: [], channels, samples }
   routine = routine_for(problem, [], edit builder)
-  expect check.compare(routine, problem, edit builder.constants).worst_error < 1e-9
+  expect check.compare(routine, problem, builder.constants).worst_error < 1e-9
 }
 
 test "permutations cost nothing" (seed: u32) {

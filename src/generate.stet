@@ -34,7 +34,7 @@ pub fn source_file(request: Request, take library: Library) -> Text {
 
   var builder = Builder(evaluator.constants)
   outcome = search.cheapest(problem, request.max_tries, edit builder)
-  agreement = check.compare(outcome.routine, problem, edit builder.constants)
+  agreement = check.compare(outcome.routine, problem, builder.constants)
 
   var report: List<Text> = [
     describe_problem(request.formula, problem),

@@ -36,7 +36,7 @@ fn search(
   (problem, constants) = pose("F({size})", "", channels, samples)
   var builder = Builder(constants)
   outcome = cheapest(problem, max_tries, edit builder)
-  _ = check.compare(outcome.routine, problem, edit builder.constants)
+  _ = check.compare(outcome.routine, problem, builder.constants)
   outcome
 }
 
