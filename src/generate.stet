@@ -21,7 +21,26 @@ pub data Request {
 
 pub fn source_file(request: Request, take library: Library) -> Text {
   // A routine is only written out after it has matched the direct matrix.
-  claim before c_code.function(_, written, _, _, _) { check.compare(routine: written) returned _ }
+  claim before c_code.function(_, written, outputs, samples, constants) {
+    any check.compare(checked, posed, known) returned _ {
+      checked == written
+        and posed.channels == outputs
+        and posed.samples == samples
+        and identical(known, constants)
+    }
+  }
+
+  // The file is a report and then the code, and the report has the counts of that code's routine.
+  claim if succeeds {
+    any c_code.function(_, written, _, _, _) returned lines {
+      any listing(comments, listed) returned text {
+        result == text
+          and listed == lines
+          and comments.get(1) is some(cost)
+          and states(cost, written.counts())
+      }
+    }
+  }
 
   var evaluator = Evaluator(library)
   formula = evaluator.formula(parser.parse_formula("formula", request.formula))
@@ -45,7 +64,17 @@ pub fn source_file(request: Request, take library: Library) -> Text {
   code = c_code.function(
     request.name, outcome.routine, problem.channels, problem.samples, builder.constants,
   )
-  (report.map(line => "// {line}") + code).join("\n") + "\n"
+  listing(report, code)
+}
+
+fn listing(report: [Text], code: [Text]) -> Text {
+  claim result
+    == report.flat_map(line => "// {line}\n".bytes) + code.flat_map(line => "{line}\n".bytes)
+
+  var text = ""
+  for line in report { text.add("// {line}\n") }
+  for line in code { text.add("{line}\n") }
+  text
 }
 
 fn describe_problem(formula: Str, problem: Problem) -> Text {
@@ -57,7 +86,22 @@ fn describe_problem(formula: Str, problem: Problem) -> Text {
   "{one_line}: {samples} to {problem.channels.size.with_noun("channel", "channels")}"
 }
 
+// Whether the line gives the total, and each count under its own name.
+spec fn states(line: [u8], counts: Counts) -> Bool {
+  total = counted(counts.additions + counts.multiplications + counts.negations, "operation")
+  additions = counted(counts.additions, "addition")
+  multiplications = counted(counts.multiplications, "multiplication")
+  negations = counted(counts.negations, "negation")
+  line == "Cost: " + total + " (" + additions + ", " + multiplications + ", " + negations + ")"
+}
+
+spec fn counted(count: Int, noun: [u8]) -> [u8] {
+  decimal_with_commas(count) + " " + if count == 1 { noun } else { noun + "s" }
+}
+
 fn describe_cost(counts: Counts) -> Text {
+  claim states(result, counts)
+
   parts = [
     counts.additions.with_noun("addition", "additions"),
     counts.multiplications.with_noun("multiplication", "multiplications"),
