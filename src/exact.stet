@@ -36,6 +36,10 @@ pub fn fraction(take numerator: Integer, take denominator: Integer) -> Exact {
 
 pub fn whole(number: Int) -> Exact { fraction(Integer.from_int(number), Integer.from_int(1)) }
 
+pub const zero = whole(0)
+pub const one = whole(1)
+pub const minus_one = whole(-1)
+
 // Returns e^(-2πi exponent/order).
 pub fn root(order: Positive, exponent: Int) -> Exact {
   term = Term { exponent: exponent.floor_mod(order), weight: Integer.from_int(1) }
@@ -64,7 +68,29 @@ pub fn Exact.to_integer(self) -> Integer? {
   if @denominator.to_int() == 1 { @numerator() } else { none }
 }
 
+pub spec fn Exact.is_opposite_of(self, other: Exact) -> Bool {
+  @order == other.order
+    and @denominator == other.denominator
+    and @terms.size == other.terms.size
+    and every at, term in @terms {
+      term.exponent == other.terms[at].exponent
+        and term.weight.value() == -other.terms[at].weight.value()
+    }
+}
+
+pub proof fn has_one_opposite(number: Exact, a: Exact, b: Exact) {
+  claim if a.is_opposite_of(number) and b.is_opposite_of(number) { a == b }
+
+  if a.is_opposite_of(number) and b.is_opposite_of(number) {
+    prove every at, term in a.terms { term == b.terms[at] } by {
+      term.weight.equals_by_value(b.terms[at].weight)
+    }
+  }
+}
+
 pub fn Exact.negated(self) -> Exact {
+  claim result.is_opposite_of(self)
+
   terms = @terms.map(term => Term { exponent: term.exponent, weight: term.weight.neg() })
   Exact { order: @order, terms, denominator: @denominator }
 }
@@ -133,11 +159,15 @@ pub fn Exact.power(self, exponent: i32) -> Exact? {
 }
 
 pub fn Exact.real_part(self) -> Exact {
+  if @order == 1 { return self }
+
   Exact { order, terms, denominator } = @plus(@galois_conjugate(-1))
   in_lowest_terms(order, terms, denominator.mul_int(2))
 }
 
-pub fn Exact.imaginary_part(self) -> Exact { @times(imaginary_unit().negated()).real_part() }
+pub fn Exact.imaginary_part(self) -> Exact {
+  if @order == 1 { zero } else { @times(imaginary_unit().negated()).real_part() }
+}
 
 // Writes the number as a formula would.
 pub Exact is Shown {
