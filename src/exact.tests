@@ -1,4 +1,5 @@
 import math { tau }
+import ./polynomials { Polynomial, cyclotomic, divides }
 
 type SmallOrder = Int where 1 <= it <= 10
 data Part { weight: i8, order: SmallOrder, exponent: i8 }
@@ -89,3 +90,82 @@ expect root(1 << 30, 1).times(root(3, 1)) fails OrderTooLarge {}
 expect "{root(8, 1).real_part()}" == "(w(8, 1) - w(8, 3))/2"
 expect whole(-6).inverse().map(number => "{number}") == "-1/6"
 expect whole(0).inverse() is none
+
+fn value_at_root(polynomial: Polynomial, order: Positive) -> Exact {
+  var sum = zero
+  for exponent, weight in polynomial {
+    if weight != 0 { sum = sum.plus(whole(weight).times(root(order, exponent))) }
+  }
+
+  sum
+}
+
+test "every subset of a circle's roots adds up to 0, 1 or -1 just when polynomials say so" {
+  order = each(1..=12)
+  divisor = cyclotomic(order)
+  for subset in 0..(1 << order) {
+    weights = Polynomial.filled_by(order, exponent => (subset >> exponent) & 1)
+    sum = value_at_root(weights, order)
+    for (number, known) in [(0, zero), (1, one), (-1, minus_one)] {
+      expect (sum == known) == divides(divisor, [weights[0] - number] + weights[1..])
+    }
+  }
+}
+
+// These have repeated primes, and up to four different ones.
+const mixed_orders: List<Positive> = [16, 18, 25, 27, 30, 36, 49, 60, 64, 77, 100, 105, 210]
+
+data Sparse { terms: [(u8, i8); 3] }
+
+fn Sparse.polynomial(self, order: Positive) -> Polynomial {
+  var weights = Polynomial.filled(order, 0)
+  for (exponent, weight) in @terms { weights[Int(exponent) % order] += weight }
+  weights
+}
+
+test "0, 1 and -1 are recognized behind any sum that vanishes" (
+  choice: u8,
+  disguise: Sparse,
+  near_miss: Sparse,
+) {
+  order = mixed_orders[Int(choice) % mixed_orders.size]
+  divisor = cyclotomic(order)
+  for (number, known) in [(0, zero), (1, one), (-1, minus_one)] {
+    var weights = polynomials.product(disguise.polynomial(order), divisor)
+    weights[0] += number
+    expect value_at_root(weights, order) == known
+
+    offset = near_miss.polynomial(order)
+    for exponent, weight in offset { weights[exponent] += weight }
+    expect (value_at_root(weights, order) == known) == divides(divisor, offset)
+  }
+}
+
+test "products are those of polynomials" (choice: u8, left: Sparse, right: Sparse) {
+  order = mixed_orders[Int(choice) % mixed_orders.size]
+  (a, b) = (left.polynomial(order), right.polynomial(order))
+  expect value_at_root(a, order).times(value_at_root(b, order))
+    == value_at_root(polynomials.product(a, b), order)
+}
+
+test "each root is where it belongs on the circle" {
+  order = each(mixed_orders)
+  for exponent in 0..order {
+    angle = -tau * F64(exponent) / F64(order)
+    expect is_near(root(order, exponent), angle.cos(), angle.sin())
+  }
+}
+
+test "a fraction is 0, 1 or -1 just when its two numbers say so" (top: i8, bottom: i8, shift: u8) {
+  if bottom == 0 { return }
+  scale = Integer.from_int(3).shl(shift)
+  for numerator in [Int(top), Int(bottom), -Int(bottom), 0] {
+    number = fraction(scale.mul_int(numerator), scale.mul_int(bottom))
+    expect (number == zero) == (numerator == 0)
+    expect (number == one) == (numerator == bottom)
+    expect (number == minus_one) == (numerator == -Int(bottom))
+
+    near = fraction(scale.mul_int(numerator).add_int(1), scale.mul_int(bottom))
+    expect not [zero, one, minus_one].has(near)
+  }
+}
