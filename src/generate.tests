@@ -1,0 +1,132 @@
+// These tests go from a formula's text to the printed text, and judge only that.
+import random
+import ./exact
+import ./formulas { Number }
+import ./printed { Run, Variables }
+import ./rounding
+
+fn source_for(formula: Str, samples: Samples = :complex, channels: Text? = none) -> Text {
+  var library = Library()
+  library.add_standard_rules()
+  source_file(Request { formula, channels, samples, max_tries: 4, name: "f" }, library)
+}
+
+// Runs the code with `unit` in one sample, and zero in the others.
+fn run_on(source: Str, unit: Number, sample: Int, count: Int, samples: Samples) -> Run {
+  var variables = Variables()
+  for at in 0..count {
+    value = if at == sample { unit } else { Number {} }
+    variables["x_re[{at}]"] = value.re
+    if samples == :complex { variables["x_im[{at}]"] = value.im }
+  }
+
+  printed.run(source, variables)
+}
+
+fn units(samples: Samples) -> List<Number> {
+  if samples == :real { [Number { re: 1.0 }] } else { [Number { re: 1.0 }, Number { im: 1.0 }] }
+}
+
+fn error_in(run: Run, output: Int, expected: Number) -> F64 {
+  re_error = run.variables["y_re[{output}]"] - expected.re
+  im_error = run.variables["y_im[{output}]"] - expected.im
+  max(re_error.abs(), im_error.abs())
+}
+
+// The total, and then the additions, multiplications and negations.
+fn reported_counts(source: Str) -> List<Int> {
+  source.lines()[1].words().filter_map(word => word.trim_prefix("(").replace(",", "").to_int())
+}
+
+type Side = Int where 1 <= it <= 6
+
+test "the printed code computes what any formula means, at the reported cost" (
+  seed: u32,
+  rows: Side,
+  samples: Samples,
+) {
+  var rng = random.new(seed)
+  columns = if rng.below(2) == 0 { rows } else { 1 + rng.below(6) }
+  formula = formulas.any_formula(rows, columns, 2, edit rng)
+  var wanted = List.filled_by(rows, row => row)
+  rng.shuffle(edit wanted)
+  wanted.truncate(1 + rng.below(2 * rows))
+
+  source = source_for(formula.text, samples, wanted.map(channel => "{channel}").join(","))
+  for sample in 0..columns {
+    for unit in units(samples) {
+      run = run_on(source, unit, sample, columns, samples)
+      for at, channel in wanted {
+        expect error_in(run, at, unit.times(formula.entries[channel][sample])) < 1e-9
+      }
+
+      counts: List<Int> = [run.additions, run.multiplications, run.negations]
+      expect reported_counts(source) == [counts.sum()] + counts
+      expect run.unread.is_empty()
+    }
+  }
+}
+
+// Returns the largest error of a Fourier transform's code on any unit input.
+fn measured_error(source: Str, size: Int, samples: Samples) -> F64 {
+  roots = List.filled_by(size, exponent => Number {
+    re: rounding.nearest_float(exact.root(size, exponent).real_part()),
+    im: rounding.nearest_float(exact.root(size, exponent).imaginary_part()),
+  })
+
+  var worst = 0.0
+  for sample in 0..size {
+    for unit in units(samples) {
+      run = run_on(source, unit, sample, size, samples)
+      for channel in 0..size {
+        worst = max(worst, error_in(run, channel, unit.times(roots[channel * sample % size])))
+      }
+    }
+  }
+
+  worst
+}
+
+// Many small transforms round perfectly on unit inputs, so the next test needs one that doesn't.
+expect measured_error(source_for("F(15)"), 15, :complex) > 0.0
+
+test "the reported error is the printed code's" {
+  (size, samples) = (each(5, 9, 13, 15, 16), each(Samples.all))
+  source = source_for("F({size})", samples)
+  worst = measured_error(source, size, samples)
+  expect source.contains("on {size * units(samples).size} unit inputs")
+  expect source.contains("in doubles: {printf.format_double(worst, 'e', 1)}\n")
+}
+
+test "an overflow shows in the reported error" {
+  expect source_for("1e200 * matrix([[1, 1]]) * diag(1e200, 1)").contains("in doubles: nan\n")
+}
+
+test "0, 1 and -1 cost no multiplication in any disguise, and their neighbors do" {
+  one = each(
+    "0.1 * 10",
+    "(0.1 + 0.2) / 0.3",
+    "w(7, 3) * w(14, 8)",
+    "-sum([w(15, k) for k in 1..14])",
+    "re(w(9, 2)) ^ 2 + im(w(9, 2)) ^ 2",
+    "sqrt(2) * sqrt(3) / sqrt(6)",
+    "(sqrt(2) + 1) * (sqrt(2) - 1)",
+    "sqrt(5) - 4 * re(w(5, 1))",
+  )
+  expect reported_counts(source_for("diag({one} - 1, {one}, {one} - 2)", :real)) == [1, 0, 0, 1]
+
+  near = "{one} {each("+", "-")} 1e-300"
+  expect reported_counts(source_for("diag({near} - 1, {near}, {near} - 2)", :real)) == [3, 0, 3, 0]
+}
+
+test "so do those that only appear as factors are merged" {
+  (formula, multiplications) = each(
+    ("diag(sqrt(2) + 1) * diag(sqrt(2) - 1)", 0),
+    ("diag(3) * diag(0.333333333333333333333333)", 1),
+    ("matrix([[0.1, 0.2, 0.7]]) * matrix([[1], [1], [1]])", 0),
+    ("matrix([[0.1, 0.2, -0.3]]) * matrix([[1], [1], [1]])", 0),
+    ("matrix([[1, 1e-30]]) * matrix([[1], [1]])", 1),
+    ("matrix([[2, 1e-30, -1, -1]]) * matrix([[1], [1], [1], [1]])", 1),
+  )
+  expect reported_counts(source_for(formula, :real)) == [multiplications, 0, multiplications, 0]
+}
