@@ -3,7 +3,7 @@
 // A multiplication is put off until something needs its result. So factors in a row become one, a
 // factor of zero or one costs nothing, a sign is absorbed by the next addition, and a factor that
 // terms share is applied once to their sum. No step is ever made twice.
-import ./constants { Complex, Constants, Magnitude, Real, complex_one, one, zero }
+import ./constants { Complex, Constants, Magnitude, Real, complex_one, complex_zero, one, zero }
 import ./routine { Input, Operand, Output, Routine, Step }
 
 // A real value, `factor` times `operand`.
@@ -17,6 +17,8 @@ fn Term.negated(self) -> Term { Term { ..self, factor: @factor.negated() } }
 
 // A complex value, `factor` times (re + i·im).
 pub type Signal { factor: Complex = complex_one, re: Term, im: Term }
+
+pub fn Signal.is_zero(self) -> Bool { @factor == complex_zero or (@re.is_zero() and @im.is_zero()) }
 
 pub type Samples = real | complex
 

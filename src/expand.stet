@@ -42,7 +42,9 @@ fn Expansion.apply(self, formula: Matrix, inputs: [Signal], edit builder: Builde
 }
 
 fn apply_entries(rows: [List<Complex>], inputs: [Signal], edit builder: Builder) -> List<Signal> {
-  settled = inputs.map(input => builder.settle(input))
+  // Settling decides which way round later subtractions go, so a permutation mustn't do it.
+  has_sum = rows.any(row => row.count(entry => entry != complex_zero) > 1)
+  settled = inputs.map(input => if has_sum { builder.settle(input) } else { input })
   rows.map(row => {
     // A lone entry can merge with the factor that's still waiting on its input.
     is_lone = row.count(entry => entry != complex_zero) == 1
@@ -82,7 +84,8 @@ fn Expansion.apply_blocks(
   for block in blocks {
     part = inputs[block.column..block.column + block.matrix.columns]
     for row, output in @apply(block.matrix, part, edit builder) {
-      terms[block.row + row].push(output)
+      // A block of zeros mustn't turn a lone term into a sum, as that would stop factors merging.
+      if not output.is_zero() { terms[block.row + row].push(output) }
     }
   }
 

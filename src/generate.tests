@@ -130,3 +130,49 @@ test "so do those that only appear as factors are merged" {
   )
   expect reported_counts(source_for(formula, :real)) == [multiplications, 0, multiplications, 0]
 }
+
+type Spelling = perm | entries | small_blocks | column_blocks
+
+fn spell_permutation(sources: [Int], spelling: Spelling) -> Text {
+  all = "0..{sources.size - 1}"
+  entry = "0 ^ ((source - j) ^ 2)"  // This is 1 if they're equal, and otherwise 0.
+  match spelling {
+    :perm => "perm({sources})"
+    :entries => "matrix([[{entry} for j in {all}] for source in {sources}])"
+    :small_blocks => "blocks([[{entry} * I(1) for j in {all}] for source in {sources}])"
+    :column_blocks => "blocks([[matrix([[{entry}] for source in {sources}]) for j in {all}]])"
+  }
+}
+
+test "a permutation is free however it's spelled, on the samples or between two stages" (
+  seed: u32,
+  size: Side,
+  spelling: Spelling,
+  samples: Samples,
+) {
+  var rng = random.new(seed), sources = List.filled_by(size, index => index)
+  rng.shuffle(edit sources)
+  there = spell_permutation(sources, spelling)
+  back = spell_permutation(sources.sorted_by(index => sources[index]), spelling)
+  expect reported_counts(source_for(there, samples)) == [0, 0, 0, 0]
+
+  // The twiddles meet in the middle, where they can merge.
+  twiddles = "diag([w(24, k) for k in {List.filled_by(size, _ => rng.below(24))}])"
+  first = "{twiddles} * {formulas.any_formula(size, size, 1, edit rng).text}"
+  second = "{formulas.any_formula(size, size, 1, edit rng).text} * {twiddles}"
+  cost = reported_counts(source_for("{second} * {first}", samples))
+  expect reported_counts(source_for("{second} * {first} * {there}", samples)) == cost
+  expect reported_counts(source_for("{second} * {back} * {there} * {first}", samples)) == cost
+}
+
+test "twiddles cancel across a permutation that's written as blocks" {
+  swap = "blocks([[O(1, 1), I(1)], [I(1), O(1, 1)]])"
+  expect reported_counts(source_for("diag(1, w(16, -1)) * {swap} * diag(w(16, 1), 1)"))
+    == [0, 0, 0, 0]
+}
+
+test "a permutation that's written as entries doesn't turn a later subtraction round" {
+  swap = "matrix([[0, 1], [1, 0]])"
+  formula = "diag(1 - i, -1) * {swap} * {swap} * matrix([[2], [i - 1]])"
+  expect reported_counts(source_for(formula)) == [4, 2, 2, 0]
+}
