@@ -20,9 +20,20 @@ pub type Signal { factor: Complex = complex_one, re: Term, im: Term }
 
 pub fn Signal.is_zero(self) -> Bool { @factor == complex_zero or (@re.is_zero() and @im.is_zero()) }
 
+// Whether this is just a sample or zero, with no arithmetic done on it or waiting.
+pub spec fn Signal.is_untouched(self) -> Bool {
+  @factor == complex_one and @re.is_untouched() and @im.is_untouched()
+}
+
+spec fn Term.is_untouched(self) -> Bool {
+  @factor == zero or (@factor == one and @operand is :input(_))
+}
+
 pub type Samples = real | complex
 
 pub fn sample(index: Size, samples: Samples) -> Signal {
+  claim result.is_untouched()
+
   re = Term { factor: one, operand: :input(Input { sample: index, part: :re }) }
   im = match samples {
     :real => no_term
@@ -67,8 +78,18 @@ pub fn Builder.sum(edit self, signals: [Signal]) -> Signal {
 
 // Returns a routine for just these signals, and leaves the builder ready for another.
 pub fn Builder.finish(edit self, signals: [Signal]) -> Routine {
+  claim if succeeds and every signal in signals { signal.is_untouched() } {
+    result.steps.is_empty()
+  }
+
   var outputs = List<Output>()
   for signal in signals {
+    invariant if every given in signals { given.is_untouched() } {
+      every output in outputs {
+        output.re is not :temporary(_) and output.im is not :temporary(_)
+      }
+    }
+
     settled = @settle(signal)
     outputs.push(Output { re: @signed_value(settled.re), im: @signed_value(settled.im) })
   }

@@ -16,16 +16,58 @@ pub data Problem {
 pub type Plan = List<Size>
 
 pub fn routine_for(problem: Problem, plan: Plan, edit builder: Builder) -> Routine {
+  // Permutations cost no arithmetic, however deeply they're combined.
+  claim every depth: Size {
+    if succeeds and only_permutes(problem.formula, problem.transforms, plan, depth) {
+      result.steps.is_empty()
+    }
+  }
+
   inputs = List.filled_by(problem.formula.columns, index => sample(index, problem.samples))
   expansion = Expansion { transforms: problem.transforms, plan }
   outputs = expansion.apply(problem.formula, inputs, edit builder)
   builder.finish(problem.channels.map(channel => outputs[channel]))
 }
 
+// Whether the formula is made of permutations alone, nested at most `depth` deep.
+pub spec fn only_permutes(
+  formula: Matrix,
+  transforms: [Transform],
+  plan: [Size],
+  depth: Int,
+) -> Bool {
+  decreases max(depth, 0)
+
+  if depth <= 0 { return false }
+  match formula.form {
+    :permutation(_) => true
+    :entries(_) | :diagonal(_) | :blocks(_) => false
+    :product(left, right) | :kronecker(left, right) => only_permutes(
+      left.value,
+      transforms,
+      plan,
+      depth - 1,
+    ) and only_permutes(right.value, transforms, plan, depth - 1)
+    :transform(id) => transforms.get(id) is some(transform)
+      and plan.get(id) is some(choice)
+      and transform.breakdowns.get(choice) is some(breakdown)
+      and only_permutes(breakdown.matrix, transforms, plan, depth - 1)
+  }
+}
+
+spec fn are_untouched(signals: [Signal]) -> Bool {
+  every signal in signals { signal.is_untouched() }
+}
+
 data Expansion { transforms: [Transform], plan: [Size] }
 
 fn Expansion.apply(self, formula: Matrix, inputs: [Signal], edit builder: Builder) -> List<Signal> {
   require inputs.size == formula.columns
+  claim every depth: Size {
+    if succeeds and only_permutes(formula, @transforms, @plan, depth) and are_untouched(inputs) {
+      are_untouched(result)
+    }
+  }
 
   match formula.form {
     :entries(rows) => apply_entries(rows, inputs, edit builder)
@@ -66,10 +108,38 @@ fn Expansion.apply_kronecker(
   inputs: [Signal],
   edit builder: Builder,
 ) -> List<Signal> {
-  var runs = List<List<Signal>>()
-  for run in inputs.chunks(inner.columns) { runs.push(@apply(inner, run, edit builder)) }
+  claim every depth: Size {
+    if succeeds
+        and only_permutes(outer, @transforms, @plan, depth)
+        and only_permutes(inner, @transforms, @plan, depth)
+        and are_untouched(inputs) {
+      are_untouched(result)
+    }
+  }
 
-  strides = List.filled_by(inner.rows, at => @apply(outer, runs.map(run => run[at]), edit builder))
+  spec is_free = are_untouched(inputs) and any depth: Size {
+    only_permutes(outer, @transforms, @plan, depth)
+      and only_permutes(inner, @transforms, @plan, depth)
+  }
+
+  var runs = List<List<Signal>>()
+  for run in inputs.chunks(inner.columns) {
+    invariant if is_free {
+      every done in runs { are_untouched(done) }
+    }
+
+    runs.push(@apply(inner, run, edit builder))
+  }
+
+  var strides = List<List<Signal>>()
+  for at in 0..inner.rows {
+    invariant if is_free {
+      every done in strides { are_untouched(done) }
+    }
+
+    strides.push(@apply(outer, runs.map(run => run[at]), edit builder))
+  }
+
   List.filled_by(outer.rows * inner.rows, row => strides[row % inner.rows][row / inner.rows])
 }
 

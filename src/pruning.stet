@@ -47,6 +47,13 @@ pub fn Routine.pruned(self) -> Routine {
       or (any step in result.steps { step.reads(number) })
   }
 
+  // So if no output reads a temporary, nothing is left.
+  claim if every output in @outputs {
+    output.re is not :temporary(_) and output.im is not :temporary(_)
+  } {
+    result.steps.is_empty()
+  }
+
   is_needed = @needed_steps()
   (kept, new_numbers) = renumbering(is_needed)
   steps = kept.map(number => @steps[number].renumbered(new_numbers))
@@ -70,6 +77,10 @@ pub fn Routine.pruned(self) -> Routine {
     prove every at, step in @steps {
       if is_needed[at] and step.reads(kept[number]) { steps[new_numbers[at]].reads(number) }
     }
+  }
+
+  prove if steps.size > 0 {
+    any output in outputs { output.reads(steps.size - 1) }
   }
 
   Routine { steps, outputs }
