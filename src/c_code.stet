@@ -10,7 +10,7 @@ pub type FunctionName = Text where is_identifier(it), "has to be a C identifier,
 const keywords = """
   auto break case char const continue default do double else enum extern float for goto if inline int
   long register restrict return short signed sizeof static struct switch typedef union unsigned void
-  volatile while
+  volatile while _Bool _Complex _Imaginary
   """
 
 fn is_identifier(name: Str) -> Bool {

@@ -19,7 +19,7 @@ expect written(400) fails ConstantOutOfRange {}
 expect written(-400) fails ConstantOutOfRange {}
 
 expect is_identifier("fft_16")
-expect ["", "16", "a-b", "double", "é"].all(name => not is_identifier(name))
+expect ["", "16", "a-b", "double", "_Bool", "_Complex", "é"].all(name => not is_identifier(name))
 
 test "each kind of step and operand" {
   var constants = Constants()
