@@ -14,6 +14,14 @@ pub BadChannels is Shown {
 
 // With no list, every channel is wanted.
 pub fn parse(list: Str?, count: Size) -> List<Size> {
+  claim if list is none {
+    succeeds and result.size == count and every at, channel in result { channel == at }
+  }
+
+  claim if succeeds {
+    every channel in result { channel < count }
+  }
+
   text = list else return List<Size>.filled_by(count, channel => channel)
 
   var channels = Set<Size>()

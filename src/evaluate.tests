@@ -116,3 +116,13 @@ expect result("F(2)", "rule lazy: F(n) => I(n)")
 
 expect result("F(2)", "rule big: F(n) => I(3)")
   == "f:1:1: in F(2): r:1:6: rule big is wrong: its matrix is 3x3 and not 2x2"
+
+test "a rule that's slightly wrong in any one entry is refused" {
+  (row, column) = (each(0..2), each(0..3))
+  rules = """
+    transform A = O(2, 3)
+    rule exact: A => O(2, 3)
+    rule close: A => matrix([[0 ^ ((j - {row}) ^ 2 + (k - {column}) ^ 2) / 1e30 for k in 0..2] for j in 0..1])
+    """
+  expect result("A", rules).contains("rule close is wrong: row {row}, column {column} is")
+}

@@ -40,6 +40,19 @@ test "a routine and its report" with scenarios {
   })
 }
 
+test "the search starts from the user's rules, and stops at --tries" with scenarios {
+  expected = "// Search: the cheapest of 2 breakdowns, stopped by --tries\n//   F(4) by by_hand\n"
+  with_tool(() => {
+    expect run_command("F(4) -r good --tries 2").stdout.contains(expected)
+  })
+}
+
+test "a constant that only rounds to -1 is printed as a multiplication" with scenarios {
+  with_tool(() => {
+    expect run_command("--real -- -diag(1+1e-30)").stdout.contains("t0 = -1.0 * x_re[0];")
+  })
+}
+
 test "a refusal says why, and prints no code" with scenarios {
   (arguments, exit_code, message) = each(
     ("F(4", 1, "formula:1:4: expected ')'"),

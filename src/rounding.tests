@@ -32,3 +32,17 @@ test "a number outside the floats keeps its sign" {
   expect nearest_float(power_of_ten(-400).negated()).bits() == 1 << 63
   expect nearest_float(whole(0)).bits() == 0
 }
+
+// These were worked out in decimal arithmetic with 70 digits.
+test "a cosine is rounded to the very nearest float" {
+  (order, exponent, expected) = each(
+    (7, 1, 6.23489801858733530525004884004e-1),
+    (9, 4, -9.39692620785908384054109277325e-1),
+    (16, 1, 9.23879532511286756128183189397e-1),
+    (61, 15, 2.57479136549885570940081203878e-2),
+    (61, 59, 9.78855685095357847548845990242e-1),
+    (1024, 255, 6.13588464915447535964023459037e-3),
+    (1073741824, 268435455, 5.85167231706863869080979010083e-9),
+  )
+  expect nearest_float(root(order, exponent).real_part()) == expected
+}
