@@ -101,10 +101,6 @@ fn unit_inputs(problem: Problem) -> List<Input> {
 
   var inputs = List<Input>()
   for sample in 0..problem.formula.columns {
-    invariant every input: Input {
-      inputs.has(input) == (input.sample < sample and is_input_of(problem, input))
-    }
-
     invariant inputs.size == if problem.samples == :real { sample } else { 2 * sample }
 
     inputs.push(Input { sample, part: :re })

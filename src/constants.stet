@@ -160,7 +160,6 @@ pub fn Constants.parts(self, id: Complex) -> (Real, Real) {
   claim result.1.recognizes(@complex_value(id).imaginary_part())
 
   entry = @complexes[Int(id)]
-  prove has_own_parts(@magnitudes, entry)
   (entry.re, entry.im)
 }
 

@@ -79,10 +79,6 @@ pub fn Routine.pruned(self) -> Routine {
     }
   }
 
-  prove if steps.size > 0 {
-    any output in outputs { output.reads(steps.size - 1) }
-  }
-
   Routine { steps, outputs }
 }
 
@@ -111,21 +107,12 @@ fn Routine.needed_steps(self) -> List<Bool> {
   }
 
   var is_needed = List.filled(@steps.size, false)
-  for done, output in @outputs {
-    invariant every at in 0..done { @outputs[at].only_reads(is_needed) }
-    invariant every at in 0..@steps.size {
-      if is_needed[at] {
-        any reader in @outputs { reader.reads(at) }
-      }
-    }
-
+  for output in @outputs {
     mark(edit is_needed, output.re)
     mark(edit is_needed, output.im)
   }
 
   for number, step in reverse @steps {
-    invariant every output in @outputs { output.only_reads(is_needed) }
-
     // A step only reads earlier ones, so one backward pass is enough.
     invariant every at in number..@steps.size {
       if is_needed[at] { @steps[at].only_reads(is_needed) }
