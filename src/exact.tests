@@ -124,11 +124,10 @@ fn Sparse.polynomial(self, order: Positive) -> Polynomial {
 }
 
 test "0, 1 and -1 are recognized behind any sum that vanishes" (
-  choice: u8,
   disguise: Sparse,
   near_miss: Sparse,
 ) {
-  order = mixed_orders[Int(choice) % mixed_orders.size]
+  order = each(mixed_orders)
   divisor = cyclotomic(order)
   for (number, known) in [(0, zero), (1, one), (-1, minus_one)] {
     var weights = polynomials.product(disguise.polynomial(order), divisor)
@@ -141,8 +140,8 @@ test "0, 1 and -1 are recognized behind any sum that vanishes" (
   }
 }
 
-test "products are those of polynomials" (choice: u8, left: Sparse, right: Sparse) {
-  order = mixed_orders[Int(choice) % mixed_orders.size]
+test "products are those of polynomials" (left: Sparse, right: Sparse) {
+  order = each(mixed_orders)
   (a, b) = (left.polynomial(order), right.polynomial(order))
   expect value_at_root(a, order).times(value_at_root(b, order))
     == value_at_root(polynomials.product(a, b), order)
