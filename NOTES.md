@@ -4,6 +4,7 @@
 - **Which language should routines be in?** The spec doesn't say. They're C99 over `double`, with real and imaginary parts in separate arrays.
 - **What does "cheapest" mean?** Here it's the fewest real operations, with additions, multiplications and negations counted alike. A tie goes to fewer multiplications. On an FPGA, multiplications should probably weigh more.
 - **How small is "small"?** No size is refused for being slow, so a huge one runs until time or memory runs out.
+- **Does rule 6 mean that the order of the channels can't change the cost?** A permutation makes no operation of its own, but the first channel to need a shared subtraction decides which way round it goes. So with `--real`, `diag(1 - i, w(8, 7)) * matrix([[1 + i, -i], [i - 1, 1]])` takes 5 operations, and 6 after `perm(1, 0)` or with `--channels 1,0`. A fixed order would make them agree, but not always on the lower cost.
 
 ## Rules that must always hold
 1. A printed routine gives the same answer as the direct matrix on every unit input, in each channel that I asked for.
@@ -16,6 +17,7 @@
 
 ## Other rules
 - A subtraction counts as an addition. Loads, stores and the sign of a constant are free.
+- An operation counts as needed if a requested channel reads its result, directly or not. Stages of additions aren't cancelled against each other, so `F(4) * F(4) / 4` keeps its arithmetic although it multiplies out to a permutation.
 - Of routines that cost the same, the first one tried wins. The search starts from the first rule that applies to each transform, and the user's rules come before the standard ones.
 - Within one routine, every use of a transform such as `F(4)` is broken down in the same way.
 - Inside its own breakdown, a transform is only broken down again if it's smaller. Otherwise its definition is used, so rules can't loop.

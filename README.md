@@ -73,16 +73,21 @@ A transform's definition is always a candidate too. The [standard rules](src/sta
 
 ## What you can rely on
 
-These are proved of the list of operations that the C is printed from:
-- Removing unwanted work leaves each requested channel with exactly the same expression, leaves no operation whose result is unused, and keeps every temporary assigned before it's used.
-- The counts of additions, multiplications and negations add up to the number of operations.
-- The simplifier never multiplies by a constant that it has recognized as 0, 1 or -1. Recognizing them is only tested.
-- The search builds at most `--tries` routines, and none of the costs that it records is lower than that of the routine it returns.
-- No routine is written as C unless the comparison with the direct matrix has accepted it. The comparison itself is only tested.
+`stet prove --list-claims` lists the claims. Each is about a run that gets as far as printing a routine, so it's only tested that a valid formula isn't refused.
 
-These are checked on every run:
-- The routine equals the direct matrix on each real and imaginary unit input, with exact constants.
-- Each breakdown that a rule offers equals its transform's definition.
-- The simplifier's operations only read temporaries that are already assigned. A temporary is named by its position, so none can be assigned twice.
+| Proved | Where the proof stops, and tests take over |
+|-|-|
+| **Counts.** The report's additions, multiplications and negations each equal the number of lines in the function's body that show that operation, and its total is their sum. | The digits of a constant, the function's heading, the other lines of the report, and sending the text to standard output. |
+| **Temporaries.** Line n of the body assigns `tn`, and no other line does. A line only reads temporaries from the lines above it. | The order of the simplifier's steps is checked on every run, and proved from there to the text. |
+| **Unwanted work.** Removing it leaves each requested channel with exactly the same expression, and leaves no operation whose result is unused. | Reading `--channels`, and that the simplifier always ends by removing it. |
+| **Zero and one.** A constant is taken for 0 or 1 just when its exact form is that number's. So are its real and imaginary parts, and the sums and products of those, which can also be -1. That includes products that are remembered. The simplifier never multiplies by one that's taken for 0, 1 or -1. | That the exact arithmetic is right and gives each number just one form, and the shortcut for a product with 1 or -1. |
+| **Permutations.** A matrix that's made only of permutations, by products, Kronecker products and breakdowns of the same kind, gives a routine with no operations. | That `perm`, `I` and `L` are read as permutations. Also those that are written with `matrix`, `blocks` or `diag`, or stand beside other factors. NOTES.md has a case in which the order of the channels changes the cost. |
+| **The search.** It builds at most `--tries` routines, and returns one of them with its breakdowns. None of the others has fewer operations, or as many with fewer multiplications. | That the first of equal routines wins, and that "none left to try" is true. |
+| **The comparison.** No routine is written as C until it has equalled the direct matrix in every requested channel, for a 1 in each sample and an i in each complex one. | Reading the formula, multiplying it out, running the routine's steps, and the reported error in doubles. |
 
-The rest is only tested, including the exact arithmetic, the rounding of constants, the formula language and the C text. test/compiled.py recounts the operations in that text and checks its temporaries, and then compiles it and compares its answers with a separately computed transform.
+The simplifier and the rules aren't proved right. Instead, every run checks the routine by that comparison, and checks each breakdown that a rule offers against its transform's definition.
+
+The routine and the direct matrix share the reading of the formula and the exact arithmetic, so the comparison can't see a slip in either. These tests judge them separately:
+- src/generate.tests makes up formulas, reads and runs the printed C, and compares it with a model of the language in floats. It also recounts the operations, and measures the reported error again.
+- src/exact.tests decides by cyclotomic polynomials which sums of roots are 0, 1 or -1.
+- test/printed.py recounts the operations and checks the temporaries in the built program's output, up to `F(256)`. test/compiled.py compiles the same routines, and compares their answers with a separately computed transform. Only that script needs a C compiler, and it's skipped if there's none.
