@@ -112,8 +112,13 @@ test "every subset of a circle's roots adds up to 0, 1 or -1 just when polynomia
   }
 }
 
-// These have repeated primes, and up to four different ones.
-const mixed_orders: List<Positive> = [16, 18, 25, 27, 30, 36, 49, 60, 64, 77, 100, 105, 210]
+// These have repeated primes, and up to four different ones. A root of order 210 reduces to one of
+// order 105, so it takes 420 to keep all four.
+const mixed_orders: List<Positive> = [16, 18, 25, 27, 30, 36, 49, 60, 64, 77, 100, 105, 210, 420]
+
+test "a root is a zero of its own cyclotomic polynomial" {
+  for order in mixed_orders { expect value_at_root(cyclotomic(order), order) == zero }
+}
 
 data Sparse { terms: [(u8, i8); 3] }
 
