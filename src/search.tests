@@ -159,3 +159,18 @@ test "each breakdown is tried once" {
   // F(8) has its definition, and five breakdowns that each use one of the four of F(4).
   expect search(8, 99) is Outcome { tried, is_exhaustive: true, .. } and tried.size == 1 + 5 * 4
 }
+
+test "a transform that was first met inside a rule is still broken down in the formula" {
+  rules = """
+    transform Mirror(n) = perm([-j % n for j in 0..n - 1])
+    transform Backward(n) = Mirror(n) * F(n)
+    rule mirrored: F(8) => Mirror(8) * Backward(8)
+    """
+  (problem, constants) = pose(each("diag(Backward(8), F(8))", "diag(F(8), Backward(8))"), rules)
+  var builder = Builder(constants)
+  outcome = cheapest(problem, 500, edit builder)
+  expect outcome.is_exhaustive
+
+  // Each half is a split-radix transform of 56 operations.
+  expect outcome.routine.steps.size == 112
+}
