@@ -1,3 +1,4 @@
+import random
 import ./parser
 
 fn Evaluator.show(self, shown: Value) -> Text {
@@ -125,4 +126,86 @@ test "a rule that's slightly wrong in any one entry is refused" {
     rule close: A => matrix([[0 ^ ((j - {row}) ^ 2 + (k - {column}) ^ 2) / 1e30 for k in 0..2] for j in 0..1])
     """
   expect result("A", rules).contains("rule close is wrong: row {row}, column {column} is")
+}
+
+// A made-up library of rows of zeros, so that any transform can stand for any other.
+data Mention { name: Text, width: Int }
+data Tangle { definitions: Map<Text, Mention>, rules: List<(Mention, Mention)> }
+
+const tangled_names: List<Text> = ["A", "B", "C"]
+
+fn any_mention(names: [Text], edit rng: random.Rng) -> Mention {
+  Mention { name: names[rng.below(names.size)], width: 1 + rng.below(2) }
+}
+
+fn any_tangle(edit rng: random.Rng) -> Tangle {
+  var definitions = Map<Text, Mention>()
+  for at, name in tangled_names {
+    if at > 0 and rng.below(2) == 0 {
+      definitions[name] = any_mention(tangled_names[..at], edit rng)
+    }
+  }
+
+  rules = List.filled_by(
+    rng.below(8),
+    _ => (any_mention(tangled_names, edit rng), any_mention(tangled_names, edit rng)),
+  )
+  Tangle { definitions, rules }
+}
+
+fn Mention.call(self) -> Text { "{@name}({@width})" }
+
+fn Mention.resized(self, width: Str) -> Text { "{@call()} * O({@width}, {width})" }
+
+fn Tangle.source(self) -> Text {
+  var text = ""
+  for name in tangled_names {
+    body = @definitions.get(name).map(inner => inner.resized("n")) else "O(1, n)"
+    text += "transform {name}(n) = {body}\n"
+  }
+
+  for (target, body) in @rules {
+    text += "rule r: {target.call()} => {body.resized("{target.width}")}\n"
+  }
+
+  text
+}
+
+// The model: the tree of breakdowns that NOTES.md allows here, worked out afresh for every use.
+fn Tangle.allowed(self, used: Mention, enclosing: List<Mention>) -> Text {
+  defined = @definitions.get(used.name).map(inner => @allowed(inner, enclosing)) else "zeros"
+  if enclosing.any(outer => outer.name == used.name and outer.width <= used.width) {
+    return defined
+  }
+
+  by_rules = @rules.filter(rule => rule.0 == used).map(rule => @allowed(rule.1, enclosing + [used]))
+  "{used.call()}[{(by_rules + [defined]).join(" ")}]"
+}
+
+fn Evaluator.offered(self, formula: Matrix) -> Text {
+  match formula.form {
+    :product(left, _) => @offered(left.value)
+    :transform(id) => @offered_for(@transforms[id])
+    else => "zeros"
+  }
+}
+
+fn Evaluator.offered_for(self, transform: Transform) -> Text {
+  trees = transform.breakdowns.map(breakdown => @offered(breakdown.matrix))
+  "{transform.label}[{trees.join(" ")}]"
+}
+
+test "each use of a transform is offered just the breakdowns that are allowed there" (seed: u32) {
+  var rng = random.new(seed)
+  tangle = any_tangle(edit rng)
+  var evaluator = evaluator_with(tangle.source())
+  for _ in 0..4 {
+    used = any_mention(tangled_names, edit rng)
+    formula = evaluator.formula(parser.parse_formula("f", used.call()))
+    expect evaluator.offered(formula) == tangle.allowed(used, [])
+  }
+
+  // Uses that are offered the same breakdowns are one transform to the search.
+  trees = evaluator.transforms.map(transform => evaluator.offered_for(transform))
+  expect Set.of(trees).size == trees.size
 }
