@@ -19,8 +19,8 @@
 - A subtraction counts as an addition. Loads, stores and the sign of a constant are free.
 - An operation counts as needed if a requested channel reads its result, directly or not. Stages of additions aren't cancelled against each other, so `F(4) * F(4) / 4` keeps its arithmetic although it multiplies out to a permutation.
 - Of routines that cost the same, the first one tried wins. The search starts from the first rule that applies to each transform, and the user's rules come before the standard ones.
-- Within one routine, every use of a transform such as `F(4)` is broken down in the same way.
-- Inside its own breakdown, a transform is only broken down again if it's smaller. Otherwise its definition is used, so rules can't loop.
+- Inside its own breakdown, a transform is only broken down again if it's smaller. Otherwise its definition is used, so rules can't loop. That doesn't limit its other uses in the formula.
+- Within one routine, every use of a transform such as `F(4)` is broken down in the same way, unless the rule above leaves them different choices. Then the report can list it more than once.
 - A wrong rule stops the run, even if the search wouldn't have chosen it. A rule that applies to nothing in the formula only has its names checked.
 - A definition can only use transforms that are defined before it, and no name can be defined twice. A transform's arguments are numbers.
 - Constants are printed as the nearest double, so one that's very near 1 appears as a multiplication by `1.0`. One that would be printed as zero or infinity is refused.

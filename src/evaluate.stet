@@ -16,10 +16,13 @@ pub type Evaluator {
 
   // Every transform that's been met, with all of its breakdowns.
   pub readonly transforms: List<Transform> = [],
-  known_calls: Map<Call, Matrix> = Map(),
+  known_calls: Map<Call, List<Known>> = Map(),
 
-  // The name and size of each transform whose rules are being applied, from the outermost in.
-  in_progress: List<(Text, Int)> = [],
+  // Each transform whose rules are being applied, from the outermost in.
+  in_progress: List<Use> = [],
+
+  // The verdicts that the call being worked out has depended on so far.
+  verdicts: Set<Verdict> = Set(),
 }
 
 pub fn Evaluator.new(take library: Library) -> Evaluator {

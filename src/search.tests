@@ -174,3 +174,24 @@ test "a transform that was first met inside a rule is still broken down in the f
   // Each half is a split-radix transform of 56 operations.
   expect outcome.routine.steps.size == 112
 }
+
+test "cosine transforms whose rules mention each other reach the textbook count" {
+  rules = """
+    transform C2(n) = matrix([[re(w(4 * n, k * (2 * j + 1))) for j in 0..n - 1] for k in 0..n - 1])
+    transform C4(n) =
+      matrix([[re(w(8 * n, (2 * k + 1) * (2 * j + 1))) for j in 0..n - 1] for k in 0..n - 1])
+    transform J(n) = perm([n - j for j in 1..n])
+
+    # Adds each sample to the one before it, and undoes that.
+    transform S(n) = matrix([[0 ^ ((j - k) * (j - k - 1)) for j in 1..n] for k in 1..n])
+    transform U(n) = matrix([[sum([(-1) ^ (j - k) if j >= k]) for j in 1..n] for k in 1..n])
+
+    rule split: C2(n) if n % 2 == 0 let m = n / 2
+      => L(n, m) * diag(C2(m), C4(m)) * blocks([[I(m), J(m)], [I(m), -J(m)]])
+    rule by_c4: C2(n) => U(n) * C4(n) * diag([2 * re(w(8 * n, 2 * j + 1)) for j in 0..n - 1])
+    rule by_c2: C4(n) => S(n) * C2(n) * diag([0.5 / re(w(8 * n, 2 * j + 1)) for j in 0..n - 1])
+    """
+  (problem, constants) = pose("C2(16)", rules, samples: :real)
+  var builder = Builder(constants)
+  expect cheapest(problem, 50, edit builder).routine.steps.size == 113
+}

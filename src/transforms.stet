@@ -10,21 +10,58 @@ Call is Shown {
   }
 }
 
-fn Evaluator.transform(edit self, call: Call, definition: Definition) -> Matrix {
-  if @known_calls.get(call) is some(known) { return known }
+// A transform, as the rule against loops sees it. Its size is its rows and columns together.
+data Use { name: Text, size: Int }
 
+// What that rule said of one use.
+data Verdict { use: Use, may_break_down: Bool }
+
+// What a call gave, which can be used again wherever the verdicts behind it would be the same.
+data Known { matrix: Matrix, verdicts: Set<Verdict> }
+
+// Inside its own breakdown, a transform is only broken down if it's smaller. So rules can't loop.
+fn Evaluator.verdict(self, use: Use) -> Verdict {
+  is_barred = @in_progress.any(outer => outer.name == use.name and outer.size <= use.size)
+  Verdict { use, may_break_down: not is_barred }
+}
+
+fn Evaluator.transform(edit self, call: Call, definition: Definition) -> Matrix {
+  known = @recall(call) else @work_out(call, definition)
+  @verdicts.add_all(known.verdicts)
+  known.matrix
+}
+
+fn Evaluator.recall(self, call: Call) -> Known? {
+  (try @known_calls.get(call)).first_where(known => {
+    known.verdicts.all(earlier => @verdict(earlier.use) == earlier)
+  })
+}
+
+fn Evaluator.work_out(edit self, call: Call, definition: Definition) -> Known {
   var scope = Scope()
   for at, name in definition.parameters { scope = bind(scope, name, :number(call.arguments[at])) }
 
+  callers_verdicts = replace(edit @verdicts, Set())
   defined = @matrix(definition.body, scope)
+  var verdicts = replace(edit @verdicts, Set())
 
-  // Inside its own breakdown, a transform is only broken down if it's smaller. So rules can't loop.
-  size = defined.rows + defined.columns
-  if @in_progress.any(((name, outer_size)) => name == call.name and outer_size <= size) {
-    return defined
+  own = @verdict(Use { name: call.name, size: defined.rows + defined.columns })
+  verdicts.add(own)
+  matrix = if own.may_break_down { @break_down(call, own.use, defined) } else { defined }
+
+  // In its rules, this call's size decides for its own name, wherever the call is made.
+  for verdict in replace(edit @verdicts, callers_verdicts) {
+    if verdict.use.name != call.name { verdicts.add(verdict) }
   }
 
-  @in_progress.push((call.name, size))
+  known = Known { matrix, verdicts }
+  @known_calls.get_or_insert(call, []).push(known)
+  known
+}
+
+// Adds a transform with all of its breakdowns, and returns a matrix that refers to it.
+fn Evaluator.break_down(edit self, call: Call, use: Use, defined: Matrix) -> Matrix {
+  @in_progress.push(use)
   var breakdowns = @apply_rules(call, defined)
   _ = @in_progress.pop()
   breakdowns.push(Breakdown { label: "its definition", matrix: defined })
@@ -36,7 +73,6 @@ fn Evaluator.transform(edit self, call: Call, definition: Definition) -> Matrix 
   }
 
   @transforms.push(Transform { label: "{call}", breakdowns })
-  @known_calls[call] = reference
   reference
 }
 
