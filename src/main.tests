@@ -71,6 +71,15 @@ test "a refusal says why, and prints no code" with scenarios {
   })
 }
 
+test "a routine that overflows is refused, though its matrix fits in doubles" with scenarios {
+  with_tool(() => {
+    expect run_command("1e-200*F(2)*diag(1e200,1)*F(2)*diag(1e200,1)") == CommandResult {
+      exit_code: 1,
+      stderr: "fftgen: channel 0 overflows in doubles when sample 0 is 1\n",
+    }
+  })
+}
+
 test "a bad option is refused" with scenarios {
   arguments = each("", "F(4) --tries 0", "F(4) --name 4x", "F(4) -c 1 -c 2")
   with_tool(() => {
