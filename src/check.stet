@@ -69,7 +69,8 @@ pub fn compare(routine: Routine, problem: Problem, constants: Constants) -> Agre
   Agreement { unit_inputs: inputs.size, worst_error }
 }
 
-// Whether output `at` is what the matrix gives in this channel for this unit input.
+// Whether output `at` is what the matrix gives in this channel for this unit input, and is a finite
+// number in doubles too.
 spec fn is_right(
   found: [Response],
   at: Int,
@@ -78,6 +79,8 @@ spec fn is_right(
   input: Input,
 ) -> Bool {
   found.get(at) is some(output)
+    and output.re.is_finite()
+    and output.im.is_finite()
     and rows.get(channel) is some(row)
     and row.get(input.sample) is some(entry)
     and if input.part == :re {
