@@ -24,5 +24,6 @@
 - A wrong rule stops the run, even if the search wouldn't have chosen it. A rule that applies to nothing in the formula only has its names checked.
 - A definition can only use transforms that are defined before it, and no name can be defined twice. A transform's arguments are numbers.
 - Constants are printed as the nearest double, so one that's very near 1 appears as a multiplication by `1.0`. One that would be printed as zero or infinity is refused.
+- If the cheapest routine gives infinity or NaN for a unit input, it's refused, and no dearer one is printed in its place.
 - Sizes, the ends of ranges, exponents and the orders of roots of unity have to fit in 32 signed bits, and expressions can nest 1,000 deep.
 - A formula that starts with a minus sign has to come after `--`.

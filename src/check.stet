@@ -17,9 +17,22 @@ pub data Mismatch { input: Input, channel: Size, found: Exact, expected: Exact }
 
 pub Mismatch is Shown {
   fn text(self) -> Text {
-    unit = if @input.part == :re { "1" } else { "i" }
-    "when sample {@input.sample} is {unit}, channel {@channel} is {@found} and not {@expected}"
+    "when {describe(@input)}, channel {@channel} is {@found} and not {@expected}"
   }
+}
+
+// The routine is right in exact arithmetic, but gives infinity or NaN in doubles.
+pub data Overflow { input: Input, channel: Size }
+
+pub Overflow is Shown {
+  fn text(self) -> Text {
+    "channel {@channel} overflows in doubles when {describe(@input)}"
+  }
+}
+
+fn describe(input: Input) -> Text {
+  unit = if input.part == :re { "1" } else { "i" }
+  "sample {input.sample} is {unit}"
 }
 
 pub fn compare(routine: Routine, problem: Problem, constants: Constants) -> Agreement {
@@ -58,6 +71,8 @@ pub fn compare(routine: Routine, problem: Problem, constants: Constants) -> Agre
       if found.exact != expected {
         fail Mismatch { input, channel, found: found.exact, expected }
       }
+
+      if not (found.re.is_finite() and found.im.is_finite()) { fail Overflow { input, channel } }
 
       id = entries.complex(expected)
       (expected_re, expected_im) = entries.parts(id)

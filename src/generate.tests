@@ -98,8 +98,11 @@ test "the reported error is the printed code's" {
   expect source.contains("in doubles: {printf.format_double(worst, 'e', 1)}\n")
 }
 
-test "an overflow shows in the reported error" {
-  expect source_for("1e200 * matrix([[1, 1]]) * diag(1e200, 1)").contains("in doubles: nan\n")
+test "an overflow is refused, and the largest answers that fit aren't" {
+  (unit, samples) = (each("1", "-1", "i", "-i"), each(Samples.all))
+  scaled = "{unit} * matrix([[1, 1]]) * diag(1e200, 1)"
+  expect source_for("1e200 * {scaled}", samples) fails check.Overflow { channel: 0, .. }
+  expect source_for("1e108 * {scaled}", samples).contains("equals the direct matrix")
 }
 
 test "0, 1 and -1 cost no multiplication in any disguise, and their neighbors do" {

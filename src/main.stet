@@ -6,7 +6,7 @@ import io
 import system
 import ./c_code { ConstantOutOfRange, FunctionName }
 import ./channels { BadChannels }
-import ./check { Mismatch }
+import ./check { Mismatch, Overflow }
 import ./exact { OrderTooLarge }
 import ./generate { Request }
 import ./library { Library }
@@ -58,7 +58,8 @@ fn main() -> u8 {
   options = cli.read<Options>("fftgen", reject_repeats: true) catch e { return cli.report(e) }
   source = run(options) catch failure {
     return match failure {
-      Mistake(_) | OrderTooLarge(_) | ConstantOutOfRange(_) => report_error(1, "{failure}")
+      Mistake(_) | OrderTooLarge(_) | ConstantOutOfRange(_) | Overflow(_) =>
+        report_error(1, "{failure}")
       BadChannels(_) | io.Error(_) => report_error(2, "{failure}")
       Mismatch(_) => report_error(4, "a bug in fftgen made a wrong routine: {failure}")
     }
