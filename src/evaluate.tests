@@ -42,6 +42,7 @@ expect result("[w(4, 1) == -i, re(w(8, 1)) == 1 / sqrt(2), w(5, 10 ^ 30) == 1]")
   == "[true, true, true]"
 
 expect result("[im(w(12, 1)), sum(1, [w(3, 1), w(3, 2)]), gcd(-12, 18)]") == "[-1/2, 0, 6]"
+expect result("[sqrt(2 ^ 30), sqrt(2 ^ 29) / sqrt(2)]") == "[32768, 16384]"
 expect result("[primitive_root(n) for n in 1..9 if is_prime(n)]") == "[1, 2, 2, 3]"
 expect result("-matrix([[2, 4]]) / 2 * 3") == "matrix([[-3, -6]])"
 
