@@ -86,6 +86,15 @@ test "square roots are exact and positive" {
   expect is_near(square_root(number), F64(number).sqrt(), 0.0)
 }
 
+test "so is the root of a small number times any square that fits" (seed: u16) {
+  small = each(1..=30)
+  largest_side = (integers.max_positive / small).isqrt()
+  side = largest_side - Int(seed) % largest_side
+  number = side * side * small
+  expect square_root(number).power(2) == whole(number)
+  expect is_near(square_root(number), F64(number).sqrt(), 0.0)
+}
+
 expect root(1 << 30, 1).times(root(3, 1)) fails OrderTooLarge {}
 expect "{root(8, 1).real_part()}" == "(w(8, 1) - w(8, 3))/2"
 expect whole(-6).inverse().map(number => "{number}") == "-1/6"
