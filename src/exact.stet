@@ -48,11 +48,14 @@ pub fn root(order: Positive, exponent: Int) -> Exact {
 
 pub fn imaginary_unit() -> Exact { root(4, -1) }
 
-// Uses Gauss's sum: w(4n, k²), added up for each k below 2n, is (1 - i)√n.
+// Uses Gauss's sum: w(4n, k²), added up for each k below 2n, is (1 - i)√n. That's 2n terms, so
+// square factors are taken out first.
 pub fn square_root(number: Positive) -> Exact {
-  order = Positive.of(4 * number) else fail OrderTooLarge {}
+  side = integers.largest_square_side(number)
+  rest = number / (side * side)
+  order = Positive.of(4 * rest) else fail OrderTooLarge {}
   terms =
-    List.filled_by(2 * number, k => Term { exponent: k * k % order, weight: Integer.from_int(1) })
+    List.filled_by(2 * rest, k => Term { exponent: k * k % order, weight: Integer.from_int(side) })
   from_any_roots(order, terms, Integer.from_int(1)).real_part()
 }
 

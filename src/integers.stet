@@ -25,6 +25,20 @@ pub fn prime_powers(number: Positive) -> List<PrimePower> {
   found
 }
 
+// Returns the largest number whose square divides `number`.
+pub fn largest_square_side(number: Positive) -> Int {
+  var side = 1
+  for factor in prime_powers(number) {
+    var rest = factor.power
+    while rest > factor.prime {
+      rest /= factor.prime * factor.prime
+      side *= factor.prime
+    }
+  }
+
+  side
+}
+
 fn pow_mod(base: Int, exponent: Int, modulus: Int) -> Int {
   if exponent == 0 { return 1 % modulus }
   half = pow_mod(base, exponent / 2, modulus)
@@ -54,6 +68,7 @@ pub fn primitive_root(prime: Positive) -> Int? {
 }
 
 expect prime_powers(360).map(factor => factor.power) == [8, 9, 5]
+expect [1, 30, 8, 360, 1 << 30].map(number => largest_square_side(number)) == [1, 1, 2, 6, 1 << 15]
 expect is_prime(2) and is_prime(max_positive) and not is_prime(1) and not is_prime(49)
 expect PrimePower { prime: 3, power: 9 }.inverse_of(40) == 7
 expect primitive_root(2) == 1 and primitive_root(41) == 6 and primitive_root(9) is none
