@@ -8,7 +8,11 @@ fn with_tool(scene: fn()) {
   scenarios.run(
     main,
     autostart: false,
-    files: [("good", by_hand), ("bad", by_hand.replace("-i", "i"))],
+    files: [
+      ("good", by_hand),
+      ("bad", by_hand.replace("-i", "i")),
+      ("windows", "\u{feff}# Saved with a byte-order mark.\r\n{by_hand}\r\n"),
+    ],
     scene,
   )
 }
@@ -44,6 +48,12 @@ test "the search starts from the user's rules, and stops at --tries" with scenar
   expected = "// Search: the cheapest of 2 breakdowns, stopped by --tries\n//   F(4) by by_hand\n"
   with_tool(() => {
     expect run_command("F(4) -r good --tries 2").stdout.contains(expected)
+  })
+}
+
+test "a rule file can have a byte-order mark and CR LF" with scenarios {
+  with_tool(() => {
+    expect run_command("F(4) -r windows") == run_command("F(4) -r good")
   })
 }
 
