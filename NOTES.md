@@ -26,4 +26,5 @@
 - Constants are printed as the nearest double, so one that's very near 1 appears as a multiplication by `1.0`. One that would be printed as zero or infinity is refused.
 - If the cheapest routine gives infinity or NaN for a unit input, it's refused, and no dearer one is printed in its place.
 - Sizes, the ends of ranges, exponents and the orders of roots of unity have to fit in 32 signed bits, and expressions can nest 1,000 deep.
+- A rule file is UTF-8, with or without a byte-order mark, and its lines end in LF or CR LF.
 - A formula that starts with a minus sign has to come after `--`.

@@ -13,6 +13,8 @@ import ./library { Library }
 import ./search { Tries }
 import ./syntax { Mistake }
 
+const byte_order_mark = "\u{feff}"
+
 // Expands a matrix formula, such as 'F(16)', into straight-line C.
 data Options {
   formula: Text,
@@ -33,7 +35,9 @@ Options is cli.Cli {
 
 fn run(options: Options) -> Text {
   var library = Library()
-  for file in options.rules { library.add(file.text(), io.read_text(file.path())) }
+  for file in options.rules {
+    library.add(file.text(), io.read_text(file.path()).trim_prefix(byte_order_mark))
+  }
 
   // These come last, so that the search starts from the user's rules.
   if not options.no_standard_rules { library.add_standard_rules() }
