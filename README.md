@@ -79,7 +79,7 @@ A transform's definition is always a candidate too. The [standard rules](src/sta
 |-|-|
 | **Counts.** The report's additions, multiplications and negations each equal the number of lines in the function's body that show that operation, and its total is their sum. | The digits of a constant, the function's heading, the other lines of the report, and sending the text to standard output. |
 | **Temporaries.** Line n of the body assigns `tn`, and no other line does. A line only reads temporaries from the lines above it. | The order of the simplifier's steps is checked on every run, and proved from there to the text. |
-| **Unwanted work.** Removing it leaves each requested channel with exactly the same expression, and leaves no operation whose result is unused. | Reading `--channels`, and that the simplifier always ends by removing it. |
+| **Unwanted work.** Removing it leaves each requested channel with exactly the same expression. The printed routine has no operation whose result is unused. | Reading `--channels`. |
 | **Zero and one.** A constant is taken for 0 or 1 just when its exact form is that number's. So are its real and imaginary parts, and the sums and products of those, which can also be -1. That includes products that are remembered. The simplifier never multiplies by one that's taken for 0, 1 or -1. | That the exact arithmetic is right and gives each number just one form, and the shortcut for a product with 1 or -1. |
 | **Permutations.** A matrix that's made only of permutations, by products, Kronecker products and breakdowns of the same kind, gives a routine with no operations. | That `perm`, `I` and `L` are read as permutations. Also those that are written with `matrix`, `blocks` or `diag`, or stand beside other factors. NOTES.md has a case in which the order of the channels changes the cost. |
 | **The search.** It builds at most `--tries` routines, and returns one of them with its breakdowns. None of the others has fewer operations, or as many with fewer multiplications. | That the first of equal routines wins, and that "none left to try" is true. |

@@ -78,6 +78,7 @@ pub fn Builder.sum(edit self, signals: [Signal]) -> Signal {
 
 // Returns a routine for just these signals, and leaves the builder ready for another.
 pub fn Builder.finish(edit self, signals: [Signal]) -> Routine {
+  claim if succeeds { result.uses_every_step() }
   claim if succeeds and every signal in signals { signal.is_untouched() } {
     result.steps.is_empty()
   }

@@ -16,6 +16,8 @@ pub data Problem {
 pub type Plan = List<Size>
 
 pub fn routine_for(problem: Problem, plan: Plan, edit builder: Builder) -> Routine {
+  claim if succeeds { result.uses_every_step() }
+
   // Permutations cost no arithmetic, however deeply they're combined.
   claim every depth: Size {
     if succeeds and only_permutes(problem.formula, problem.transforms, plan, depth) {

@@ -30,6 +30,9 @@ pub fn source_file(request: Request, take library: Library) -> Text {
     }
   }
 
+  // No operation is written out whose result goes unused.
+  claim before c_code.function(_, written, _, _, _) { written.uses_every_step() }
+
   // The file is a report and then the code, and the report has the counts of that code's routine.
   claim if succeeds {
     any c_code.function(_, written, _, _, _) returned lines {

@@ -32,6 +32,13 @@ pub spec fn Step.reads(self, number: Int) -> Bool {
 
 pub spec fn Operand.names(self, number: Int) -> Bool { self is :temporary(own) and own == number }
 
+// Whether each step is read by an output or by a later step.
+pub spec fn Routine.uses_every_step(self) -> Bool {
+  every number in 0..@steps.size {
+    (any output in @outputs { output.reads(number) }) or (any step in @steps { step.reads(number) })
+  }
+}
+
 // Removes the steps that no output needs, and renumbers the rest.
 pub fn Routine.pruned(self) -> Routine {
   // Each output is computed just as it was.
@@ -41,11 +48,7 @@ pub fn Routine.pruned(self) -> Routine {
       and written_out(result.steps, result.outputs[at].im) == written_out(@steps, output.im)
   }
 
-  // Each step that's left is read by an output or by a later step.
-  claim every number in 0..result.steps.size {
-    (any output in result.outputs { output.reads(number) })
-      or (any step in result.steps { step.reads(number) })
-  }
+  claim result.uses_every_step()
 
   // So if no output reads a temporary, nothing is left.
   claim if every output in @outputs {

@@ -37,6 +37,8 @@ pub fn cheapest(problem: Problem, max_tries: Tries, edit builder: Builder) -> Ou
     every counts in result.tried { result.routine.steps.size <= counts.total() }
   }
 
+  claim if succeeds { result.routine.uses_every_step() }
+
   // No routine that was built beats the winner.
   claim if succeeds {
     every routine_for returned built { not beats(built, result.routine) }
@@ -56,6 +58,7 @@ pub fn cheapest(problem: Problem, max_tries: Tries, edit builder: Builder) -> Ou
   frontier.add(best)
 
   while frontier.next_plan(problem) is some(plan) {
+    invariant routine.uses_every_step()
     invariant routine.steps.size == best.counts.total()
     invariant routine.multiplication_count() == best.counts.multiplications
     invariant every routine_for returned built { not beats(built, routine) }
