@@ -34,7 +34,7 @@ Build it with `stet build -o tmp/fftgen`.
 
 It exits with 1 for a mistake in a formula or a rule or for numbers that don't fit in doubles, 2 for a bad option or an unreadable file, 3 if output was lost, and 4 if its own routine fails the comparison.
 
-`F(64)` takes a fraction of a second, `F(256)` about 3 seconds, `F(512)` about 20, and `F(1024)` about 150 seconds and 800 MB.
+`F(64)` takes a fraction of a second, `F(256)` about 3 seconds, `F(512)` about 20, and `F(1024)` about 150 seconds and 800 MB. Rader's rule makes some primes slow for their size, up to about 9 seconds for `F(43)`.
 
 ## Formulas
 
@@ -82,7 +82,7 @@ A transform's definition is always a candidate too. The [standard rules](src/sta
 | **Unwanted work.** Removing it leaves each requested channel with exactly the same expression. The printed routine has no operation whose result is unused. | Reading `--channels`. |
 | **Zero and one.** A constant is taken for 0 or 1 just when its exact form is that number's. So are its real and imaginary parts, and the sums and products of those, which can also be -1. That includes products that are remembered. The simplifier never multiplies by one that's taken for 0, 1 or -1. | That the exact arithmetic is right and gives each number just one form, and the shortcut for a product with 1 or -1. |
 | **Permutations.** A matrix that's made only of permutations, by products, Kronecker products and breakdowns of the same kind, gives a routine with no operations. | That `perm`, `I` and `L` are read as permutations. Also those that are written with `matrix`, `blocks` or `diag`, or stand beside other factors. NOTES.md has a case in which the order of the channels changes the cost. |
-| **The search.** It builds at most `--tries` routines, and returns one of them with its breakdowns. None of the others has fewer operations, or as many with fewer multiplications. | That the first of equal routines wins, and that "none left to try" is true. |
+| **The search.** It builds at most `--tries` routines, and returns one of them with its breakdowns. None of the others has fewer operations, or as many with fewer multiplications. | Which breakdowns the rules offer, that the first of equal routines wins, and that "none left to try" is true. |
 | **The comparison.** No routine is written as C until it has equalled the direct matrix in every requested channel, for a 1 in each sample and an i in each complex one, and has given finite answers for those in doubles. | Reading the formula and the options, multiplying the formula out, running the routine's steps, and the reported error in doubles, which has no limit. |
 
 The simplifier and the rules aren't proved right. Instead, every run checks the routine by that comparison, and checks each breakdown that a rule offers against its transform's definition.
