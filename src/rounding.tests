@@ -46,3 +46,36 @@ test "a cosine is rounded to the very nearest float" {
   )
   expect nearest_float(root(order, exponent).real_part()) == expected
 }
+
+fn rounded_up(scale: Int, reals: [Exact]) -> Int? {
+  var rounder = Rounder()
+  rounder.ceiling(Integer.from_int(scale), reals).to_int()
+}
+
+expect rounded_up(100, []) == 0
+expect rounded_up(100, [square_root(2)]) == 142
+expect rounded_up(-100, [square_root(2)]) == -141
+
+test "a sum that's whole stays as it is, and the least bit more goes up" {
+  // The cosines of 1/5 and 2/5 of a turn add up to -1/2.
+  (a, b) = (root(5, 1).real_part(), root(5, 2).real_part())
+  expect rounded_up(10, [a, b]) == -5
+  expect rounded_up(10, [a, b, power_of_ten(-200)]) == -4
+  expect rounded_up(10, [a, b, power_of_ten(-200).times(a)]) == -4
+  expect rounded_up(10, [a, b, power_of_ten(-200).times(b)]) == -5
+}
+
+test "an irrational number that's very nearly whole is on the right side" {
+  // (√2 - 1)^200 is about 3e-77, and its terms are about 1e76.
+  tiny = square_root(2).minus(whole(1)).power(200) else panic("the exponent is positive")
+  expect rounded_up(1, [whole(3), tiny]) == 4
+  expect rounded_up(1, [whole(3), tiny.negated()]) == 3
+}
+
+test "roots can be added up, and cancel, though their common order is too large" {
+  roots = [2, 3, 5, 7, 11, 13, 17, 19, 23, 29, 31].map(prime => square_root(prime))
+  expect rounded_up(1000, roots) == 39_182  // The sum is 39.18102.
+
+  pairs = List.filled_by(roots.size, at => roots[at].minus(roots[(at + 1) % roots.size]))
+  expect rounded_up(1000, pairs) == 0
+}
