@@ -1,0 +1,61 @@
+// A fixed-point value, as an exact sum of the samples' parts and of the roundings that led to it.
+import big { Integer }
+import ./precision { Precision }
+import ./routine { Input }
+import ./terms { Range, Term }
+
+// All the terms, added up and divided by 2^shift. A rounding has its step's number, and is counted
+// in the constants' last place, so it's a whole number from -half to half.
+pub data WeightedSum { samples: List<Term> = [], roundings: List<Term> = [], shift: Size = 0 }
+
+// Numbers the parts of the samples.
+pub fn unknown_for(input: Input) -> Size { 2 * input.sample + Int(input.part) }
+
+pub fn of_input(input: Input) -> WeightedSum {
+  WeightedSum { samples: [Term { unknown: unknown_for(input), weight: Integer.from_int(1) }] }
+}
+
+pub fn WeightedSum.plus(self, other: WeightedSum) -> WeightedSum { @plus_multiple(1, other) }
+
+pub fn WeightedSum.minus(self, other: WeightedSum) -> WeightedSum { @plus_multiple(-1, other) }
+
+fn WeightedSum.plus_multiple(self, count: Int, other: WeightedSum) -> WeightedSum {
+  shift = max(@shift, other.shift)
+  a = Integer.from_int(1).shl(shift - @shift)
+  b = Integer.from_int(count).shl(shift - other.shift)
+  WeightedSum {
+    samples: terms.combined(a, @samples, b, other.samples),
+    roundings: terms.combined(a, @roundings, b, other.roundings),
+    shift,
+  }
+}
+
+// Multiplies by a fixed-point constant, and rounds. `step` is later than any that led to this sum.
+pub fn WeightedSum.times(self, multiplier: Int, step: Size, precision: Precision) -> WeightedSum {
+  factor = Integer.from_int(multiplier)
+  var roundings = terms.scaled(factor, @roundings)
+  if multiplier % precision.one() != 0 {
+    roundings.push(Term { unknown: step, weight: Integer.from_int(1).shl(@shift) })
+  }
+
+  WeightedSum {
+    samples: terms.scaled(factor, @samples),
+    roundings,
+    shift: @shift + precision.fraction_bits,
+  }
+}
+
+// Returns what the roundings can add up to, before the division by 2^shift.
+pub fn WeightedSum.rounding_range(self, precision: Precision) -> Range {
+  terms.range(@roundings, -precision.half(), precision.half())
+}
+
+// Returns the whole numbers between the sum's least and greatest values.
+pub fn WeightedSum.range(self, precision: Precision) -> Range {
+  samples = terms.range(@samples, precision.least_sample(), precision.greatest_sample())
+  roundings = @rounding_range(precision)
+  Range {
+    least: samples.least.add(roundings.least).neg().shr(@shift).neg(),
+    greatest: samples.greatest.add(roundings.greatest).shr(@shift),
+  }
+}
