@@ -1,7 +1,11 @@
 // Writes a routine as a C function, with one operation on each line.
+//
+// A routine with a scaling is written in fixed point, and one without in doubles.
 import ./builder { Samples }
 import ./constants { Constants, Real }
 import ./routine { Counts, Operand, Output, Routine, Step }
+import ./precision { SampleBits }
+import ./scaling { Scaling, multiplier_for }
 
 part c_reading
 
@@ -27,12 +31,38 @@ pub ConstantOutOfRange is Shown {
   fn text(self) -> LogLine { "a constant is too large or too small for a double" }
 }
 
+// Fails just when writing the routine in doubles would.
+pub fn check_constants(routine: Routine, constants: Constants) {
+  for step in routine.steps {
+    if step is :multiply(factor, _) { _ = literal(factor, constants) }
+  }
+}
+
+// Returns what has to come before the function.
+pub fn preamble(name: FunctionName, routine: Routine, scaling: Scaling?) -> List<Text> {
+  fixed = scaling else return []
+  var lines: List<Text> = ["#include <stdint.h>"]
+  if routine.counts().multiplications > 0 {
+    (half, bits) = (fixed.precision.half(), fixed.precision.fraction_bits)
+    lines.append([
+      "static inline int32_t {name}_times(int64_t k, int32_t x)",
+      "\{",
+      "  const int64_t p = k * x;",
+      "  return (int32_t)((p + {half} - (p < 0)) >> {bits});",
+      "}",
+    ])
+  }
+
+  lines
+}
+
 pub fn function(
   name: FunctionName,
   routine: Routine,
   channels: [Size],
   samples: Samples,
   constants: Constants,
+  scaling: Scaling?,
 ) -> List<Text> {
   require channels.size == routine.outputs.size
 
@@ -47,28 +77,37 @@ pub fn function(
   }
 
   claim if succeeds {
-    every number, step in routine.steps { assigns(result[3 + number], number, step) }
+    every number, step in routine.steps { assigns(result[3 + number], number, step, name, scaling) }
   }
 
   claim if succeeds {
     every at, output in routine.outputs {
-      stores(result[3 + routine.steps.size + at], at, output, channels[at])
+      stores(result[3 + routine.steps.size + at], at, output, channels[at], scaling)
     }
   }
 
+  (x_type, y_type) = if scaling is some(fixed) {
+    (sample_type(fixed.precision.sample_bits), "int32_t")
+  } else {
+    ("double", "double")
+  }
+
   inputs = match samples {
-    :real => "const double *restrict x_re"
-    :complex => "const double *restrict x_re, const double *restrict x_im"
+    :real => "const {x_type} *restrict x_re"
+    :complex => "const {x_type} *restrict x_re, const {x_type} *restrict x_im"
   }
 
   var lines: List<Text> = [
     "void {name}({inputs},",
-    " ".repeat("void {name}(".size) + "double *restrict y_re, double *restrict y_im)",
+    " ".repeat("void {name}(".size) + "{y_type} *restrict y_re, {y_type} *restrict y_im)",
     "\{",
   ]
   for number, step in routine.steps {
     invariant lines.size == 3 + number
-    invariant every done in 0..number { assigns(lines[3 + done], done, routine.steps[done]) }
+    invariant every done in 0..number {
+      assigns(lines[3 + done], done, routine.steps[done], name, scaling)
+    }
+
     invariant lines[3..].count(line => adds(line))
       == routine.steps[..number].count(done => done is :add(_, _) | :subtract(_, _))
     invariant lines[3..].count(line => multiplies(line))
@@ -76,57 +115,83 @@ pub fn function(
     invariant lines[3..].count(line => negates(line))
       == routine.steps[..number].count(done => done is :negate(_))
 
-    lines.push(assignment(number, step, constants))
+    lines.push(assignment(number, step, name, constants, scaling))
   }
 
   for at, output in routine.outputs {
     invariant lines.size == 3 + routine.steps.size + at
-    invariant every number, step in routine.steps { assigns(lines[3 + number], number, step) }
+    invariant every number, step in routine.steps {
+      assigns(lines[3 + number], number, step, name, scaling)
+    }
+
     invariant every done in 0..at {
-      stores(lines[3 + routine.steps.size + done], done, routine.outputs[done], channels[done])
+      stores(
+        lines[3 + routine.steps.size + done],
+        done,
+        routine.outputs[done],
+        channels[done],
+        scaling,
+      )
     }
 
     invariant has_counts(lines[3..], routine.counts())
 
-    lines.push(store(at, output, channels[at]))
+    lines.push(store(at, output, channels[at], scaling))
   }
 
   lines.push("}")
   lines
 }
 
-fn assignment(number: Size, step: Step, constants: Constants) -> Text {
-  claim if succeeds { assigns(result, number, step) }
+table sample_type(bits: SampleBits) -> Str {
+  2..=8  => "int8_t"
+  9..=16 => "int16_t"
+  else   => "int32_t"
+}
+
+fn assignment(
+  number: Size,
+  step: Step,
+  name: FunctionName,
+  constants: Constants,
+  scaling: Scaling?,
+) -> Text {
+  claim if succeeds { assigns(result, number, step, name, scaling) }
   claim if succeeds { adds(result) == (step is :add(_, _) | :subtract(_, _)) }
   claim if succeeds { multiplies(result) == (step is :multiply(_, _)) }
   claim if succeeds { negates(result) == (step is :negate(_)) }
 
-  "  const double t{number} = {arithmetic(step, constants)};"
+  value = arithmetic(step, name, constants, scaling)
+  fixed = scaling else return "  const double t{number} = {value};"
+  "  const int32_t t{number} = {value};  // {fixed.widths[number]}-bit"
 }
 
-fn store(at: Size, output: Output, channel: Size) -> Text {
-  claim stores(result, at, output, channel)
+fn store(at: Size, output: Output, channel: Size, scaling: Scaling?) -> Text {
+  claim stores(result, at, output, channel, scaling)
   claim not adds(result) and not multiplies(result) and not negates(result)
 
-  "  y_re[{at}] = {operand(output.re)}; y_im[{at}] = {operand(output.im)};  // channel {channel}"
+  (re, im) = (operand(output.re, scaling), operand(output.im, scaling))
+  "  y_re[{at}] = {re}; y_im[{at}] = {im};  // channel {channel}"
 }
 
-fn arithmetic(step: Step, constants: Constants) -> Text {
+fn arithmetic(step: Step, name: FunctionName, constants: Constants, scaling: Scaling?) -> Text {
   match step {
-    :add(left, right) => "{operand(left)} + {operand(right)}"
-    :subtract(left, right) => "{operand(left)} - {operand(right)}"
-    :multiply(factor, right) => "{literal(factor, constants)} * {operand(right)}"
-    :negate(right) => "-{operand(right)}"
+    :add(left, right) => "{operand(left, scaling)} + {operand(right, scaling)}"
+    :subtract(left, right) => "{operand(left, scaling)} - {operand(right, scaling)}"
+    :multiply(factor, right) if scaling is some(fixed) =>
+      "{name}_times({multiplier_for(factor, fixed.multipliers)}, {operand(right, scaling)})"
+    :multiply(factor, right) => "{literal(factor, constants)} * {operand(right, scaling)}"
+    :negate(right) => "-{operand(right, scaling)}"
   }
 }
 
-fn operand(source: Operand) -> Text {
-  claim result == name_of(source)
+fn operand(source: Operand, scaling: Scaling?) -> Text {
+  claim result == name_of(source, scaling)
 
   match source {
     :input(input) => "x_{input.part.name}[{input.sample}]"
     :temporary(number) => "t{number}"
-    :zero => "0.0"
+    :zero => if scaling is none { "0.0" } else { "0" }
   }
 }
 

@@ -1,4 +1,5 @@
 import ./exact
+import ./precision { Precision }
 import ./routine { Input, Output }
 
 fn power_of_ten(exponent: i32, edit constants: Constants) -> Real {
@@ -21,17 +22,22 @@ expect written(-400) fails ConstantOutOfRange {}
 expect is_identifier("fft_16")
 expect ["", "16", "a-b", "double", "_Bool", "_Complex", "é"].all(name => not is_identifier(name))
 
-test "each kind of step and operand" {
-  var constants = Constants()
+fn each_kind_of_step(factor: Real) -> Routine {
   x: Operand = :input(Input { sample: 3, part: :re })
   steps: List<Step> = [
-    :multiply(power_of_ten(1, edit constants).negated(), x),
+    :multiply(factor, x),
     :add(x, :temporary(0)),
     :subtract(:temporary(1), x),
     :negate(:temporary(2)),
   ]
-  routine = Routine(steps, [Output { re: :temporary(3), im: :zero }])
-  expect function("f", routine, [7], :real, constants).join("\n") == """
+  Routine(steps, [Output { re: :temporary(3), im: :zero }])
+}
+
+test "each kind of step and operand" {
+  var constants = Constants()
+  routine = each_kind_of_step(power_of_ten(1, edit constants).negated())
+  expect preamble("f", routine, none).is_empty()
+  expect function("f", routine, [7], :real, constants, none).join("\n") == """
     void f(const double *restrict x_re,
            double *restrict y_re, double *restrict y_im)
     \{
@@ -43,3 +49,37 @@ test "each kind of step and operand" {
     }
     """
 }
+
+test "each kind of step and operand in fixed point" {
+  var constants = Constants()
+  factor = power_of_ten(1, edit constants).negated()
+  routine = each_kind_of_step(factor)
+  scaling = Scaling {
+    precision: Precision { sample_bits: 9, fraction_bits: 3 },
+    multipliers: Map.of_pairs([(factor, i32(-80))]),
+    widths: [13, 14, 15, 16],
+  }
+
+  lines = preamble("f", routine, scaling) + function("f", routine, [7], :real, constants, scaling)
+  expect lines.join("\n") == """
+    #include <stdint.h>
+    static inline int32_t f_times(int64_t k, int32_t x)
+    \{
+      const int64_t p = k * x;
+      return (int32_t)((p + 4 - (p < 0)) >> 3);
+    }
+    void f(const int16_t *restrict x_re,
+           int32_t *restrict y_re, int32_t *restrict y_im)
+    \{
+      const int32_t t0 = f_times(-80, x_re[3]);  // 13-bit
+      const int32_t t1 = x_re[3] + t0;  // 14-bit
+      const int32_t t2 = t1 - x_re[3];  // 15-bit
+      const int32_t t3 = -t2;  // 16-bit
+      y_re[0] = t3; y_im[0] = 0;  // channel 7
+    }
+    """
+  expect preamble("f", Routine([], []), scaling) == ["#include <stdint.h>"]
+}
+
+expect [2, 8, 9, 16, 17, 32].map(bits => sample_type(bits))
+  == ["int8_t", "int8_t", "int16_t", "int16_t", "int32_t", "int32_t"]

@@ -1,14 +1,17 @@
 // What a reader sees in a line of the function's body. This is only for claims.
 part of c_code
 
-// A sign in a multiplication belongs to its constant.
-pub spec fn multiplies(line: [u8]) -> Bool { line.has('*') }
+// In fixed point, a multiplication is a call. A sign in a multiplication belongs to its constant.
+pub spec fn multiplies(line: [u8]) -> Bool { line.has('*') or line.has('(') }
 
 pub spec fn adds(line: [u8]) -> Bool {
-  not multiplies(line) and (line.has('+') or (line.has('-') and not has_leading_minus(line)))
+  not multiplies(line) and (line.has('+') or (has_minus(line) and not has_leading_minus(line)))
 }
 
 pub spec fn negates(line: [u8]) -> Bool { not multiplies(line) and has_leading_minus(line) }
+
+// The hyphen in a comment such as `// 9-bit` isn't one.
+spec fn has_minus(line: [u8]) -> Bool { line[..line.find_or_end('/')].has('-') }
 
 spec fn has_leading_minus(line: [u8]) -> Bool { line.get(line.find_or_end('=') + 2) == '-' }
 
@@ -18,32 +21,43 @@ pub spec fn has_counts(lines: [Text], counts: Counts) -> Bool {
     and lines.count(line => negates(line)) == counts.negations
 }
 
-// This leaves out how a constant is written.
-pub spec fn assigns(line: [u8], number: Int, step: Step) -> Bool {
+// This leaves out how a double is written.
+pub spec fn assigns(line: [u8], number: Int, step: Step, name: [u8], scaling: Scaling?) -> Bool {
   opaque
-  start = "  const double t" + signed_decimal(number) + " = "
+  (left, right) = (name_of(step.operands().0, scaling), name_of(step.operands().1, scaling))
+  var start = "  const double t" + signed_decimal(number) + " = ", end: [u8] = ";"
+  if scaling is some(fixed) {
+    width = fixed.widths.get(number) else return false
+    start = "  const int32_t t" + signed_decimal(number) + " = "
+    end = ";  // " + signed_decimal(width) + "-bit"
+  }
+
   match step {
-    :add(left, right) => line == start + name_of(left) + " + " + name_of(right) + ";"
-    :subtract(left, right) => line == start + name_of(left) + " - " + name_of(right) + ";"
-    :negate(right) => line == start + "-" + name_of(right) + ";"
-    :multiply(_, right) => line.starts_with(start) and line.ends_with(" * " + name_of(right) + ";")
+    :add(_, _) => line == start + left + " + " + right + end
+    :subtract(_, _) => line == start + left + " - " + right + end
+    :negate(_) => line == start + "-" + right + end
+    :multiply(factor, _) if scaling is some(fixed) => fixed.multipliers.get(factor) is some(k)
+      and line == start + name + "_times(" + signed_decimal(k) + ", " + right + ")" + end
+    :multiply(_, _) => line.starts_with(start) and line.ends_with(" * " + right + end)
   }
 }
 
-pub spec fn stores(line: [u8], at: Int, output: Output, channel: Int) -> Bool {
+pub spec fn stores(line: [u8], at: Int, output: Output, channel: Int, scaling: Scaling?) -> Bool {
   opaque
-  re = "y_re[" + signed_decimal(at) + "] = " + name_of(output.re)
-  im = "y_im[" + signed_decimal(at) + "] = " + name_of(output.im)
+  re = "y_re[" + signed_decimal(at) + "] = " + name_of(output.re, scaling)
+  im = "y_im[" + signed_decimal(at) + "] = " + name_of(output.im, scaling)
   line == "  " + re + "; " + im + ";  // channel " + signed_decimal(channel)
 }
 
-spec fn name_of(source: Operand) -> [u8] {
+spec fn name_of(source: Operand, scaling: Scaling?) -> [u8] {
   claim not result.has('+') and not result.has('-') and not result.has('*') and result.size > 0
+  claim not result.has('(') and not result.has('/')
 
   match source {
     :input(input) if input.part == :re => "x_re[" + signed_decimal(input.sample) + "]"
     :input(input) => "x_im[" + signed_decimal(input.sample) + "]"
     :temporary(number) => "t" + signed_decimal(number)
-    :zero => "0.0"
+    :zero if scaling is none => "0.0"
+    :zero => "0"
   }
 }

@@ -21,7 +21,7 @@ pub data Request {
 
 pub fn source_file(request: Request, take library: Library) -> Text {
   // A routine is only written out after it has matched the direct matrix.
-  claim before c_code.function(_, written, outputs, samples, constants) {
+  claim before c_code.function(_, written, outputs, samples, constants, _) {
     any check.compare(checked, posed, known) returned _ {
       checked == written
         and posed.channels == outputs
@@ -31,11 +31,11 @@ pub fn source_file(request: Request, take library: Library) -> Text {
   }
 
   // No operation is written out whose result goes unused.
-  claim before c_code.function(_, written, _, _, _) { written.uses_every_step() }
+  claim before c_code.function(_, written, _, _, _, _) { written.uses_every_step() }
 
   // The file is a report and then the code, and the report has the counts of that code's routine.
   claim if succeeds {
-    any c_code.function(_, written, _, _, _) returned lines {
+    any c_code.function(_, written, _, _, _, _) returned lines {
       any listing(comments, listed) returned text {
         result == text
           and listed == lines
@@ -65,7 +65,7 @@ pub fn source_file(request: Request, take library: Library) -> Text {
   report.append(describe_search(outcome, problem))
   report.append(describe_check(agreement))
   code = c_code.function(
-    request.name, outcome.routine, problem.channels, problem.samples, builder.constants,
+    request.name, outcome.routine, problem.channels, problem.samples, builder.constants, none,
   )
   listing(report, code)
 }
