@@ -1,15 +1,19 @@
 // The whole job, from a formula's text to a checked routine and its report.
 import printf
+import ./accuracy { Reference }
 import ./builder { Builder, Samples }
 import ./c_code { FunctionName }
 import ./channels
 import ./check { Agreement }
 import ./evaluate { Evaluator }
 import ./expand { Problem }
+import ./fixed_point { Conversion }
 import ./library { Library }
 import ./parser
-import ./routine { Counts }
+import ./precision { Precision }
+import ./routine { Counts, Routine }
 import ./search { Outcome, Tries }
+import ./constants { Constants }
 
 pub data Request {
   formula: Text,
@@ -17,6 +21,7 @@ pub data Request {
   samples: Samples,
   max_tries: Tries,
   name: FunctionName,
+  fixed: Precision? = none,
 }
 
 pub fn source_file(request: Request, take library: Library) -> Text {
@@ -36,11 +41,13 @@ pub fn source_file(request: Request, take library: Library) -> Text {
   // The file is a report and then the code, and the report has the counts of that code's routine.
   claim if succeeds {
     any c_code.function(_, written, _, _, _, _) returned lines {
-      any listing(comments, listed) returned text {
-        result == text
-          and listed == lines
-          and comments.get(1) is some(cost)
-          and states(cost, written.counts())
+      any c_code.preamble(_, _, _) returned opening {
+        any listing(comments, listed) returned text {
+          result == text
+            and listed == opening + lines
+            and comments.get(1) is some(cost)
+            and states(cost, written.counts())
+        }
       }
     }
   }
@@ -57,17 +64,38 @@ pub fn source_file(request: Request, take library: Library) -> Text {
   var builder = Builder(evaluator.constants)
   outcome = search.cheapest(problem, request.max_tries, edit builder)
   agreement = check.compare(outcome.routine, problem, builder.constants)
+  conversion = in_fixed_point(request.fixed, outcome.routine, problem, builder.constants)
 
   var report: List<Text> = [
     describe_problem(request.formula, problem),
     describe_cost(outcome.routine.counts()),
   ]
   report.append(describe_search(outcome, problem))
-  report.append(describe_check(agreement))
+  report.push(describe_check(agreement))
+  if conversion is some(fixed) {
+    report.append(describe_fixed_point(fixed))
+  } else {
+    report.push(describe_doubles(agreement))
+  }
+
+  scaling = conversion?.scaling
   code = c_code.function(
-    request.name, outcome.routine, problem.channels, problem.samples, builder.constants, none,
+    request.name, outcome.routine, problem.channels, problem.samples, builder.constants, scaling,
   )
-  listing(report, code)
+  listing(report, c_code.preamble(request.name, outcome.routine, scaling) + code)
+}
+
+fn in_fixed_point(
+  fixed: Precision?,
+  routine: Routine,
+  problem: Problem,
+  constants: Constants,
+) -> Conversion? {
+  wanted = try fixed
+
+  // What's refused in doubles is refused here too, for the same reason.
+  c_code.check_constants(routine, constants)
+  fixed_point.convert_at(wanted, routine, Reference(problem, constants), constants)
 }
 
 fn listing(report: [Text], code: [Text]) -> Text {
@@ -128,10 +156,21 @@ fn describe_search(outcome: Outcome, problem: Problem) -> List<Text> {
   lines
 }
 
-fn describe_check(agreement: Agreement) -> List<Text> {
+fn describe_check(agreement: Agreement) -> Text {
   inputs = agreement.unit_inputs.with_noun("unit input", "unit inputs")
+  "Check: equals the direct matrix on {inputs}, in exact arithmetic"
+}
+
+fn describe_doubles(agreement: Agreement) -> Text {
+  "  largest error on those in doubles: {printf.format_double(agreement.worst_error, 'e', 1)}"
+}
+
+fn describe_fixed_point(conversion: Conversion) -> List<Text> {
+  Precision { sample_bits, fraction_bits } = conversion.scaling.precision
+  var value_bits: Int = sample_bits
+  for width in conversion.scaling.widths { value_bits = max(value_bits, width) }
   [
-    "Check: equals the direct matrix on {inputs}, in exact arithmetic",
-    "  largest error on those in doubles: {printf.format_double(agreement.worst_error, 'e', 1)}",
+    "Fixed point: {sample_bits}-bit samples, {fraction_bits}-bit fractions, {value_bits}-bit values",
+    "  error for any samples: at most {conversion.error}",
   ]
 }

@@ -10,10 +10,13 @@ import ./check { Mismatch, Overflow }
 import ./exact { OrderTooLarge }
 import ./generate { Request }
 import ./library { Library }
+import ./precision { FractionBits, Precision, SampleBits }
+import ./scaling { TooWide }
 import ./search { Tries }
 import ./syntax { Mistake }
 
 const byte_order_mark = "\u{feff}"
+const default_fraction_bits = 15
 
 // Expands a matrix formula, such as 'F(16)', into straight-line C.
 data Options {
@@ -24,13 +27,21 @@ data Options {
   tries: Tries = 500,                // try at most this many breakdowns
   name: FunctionName = "transform",  // the C function's name
   no_standard_rules: Bool,           // break transforms down only by your own rules
-}
+  fixed: SampleBits?,                // use fixed point, for samples of this many bits
+  fraction_bits: FractionBits?,      // give constants this many fraction bits, 15 by default
+} where fraction_bits is none or fixed is not none, "--fraction-bits needs --fixed"
 
 Options is cli.Cli {
   formula as "FORMULA",
   rules as "-r --rules",
   channels as "-c --channels LIST",
-  name as "--name NAME"
+  name as "--name NAME",
+  fixed as "--fixed B",
+  fraction_bits as "--fraction-bits Q"
+}
+
+fn Options.fixed_point(self) -> Precision? {
+  Precision { sample_bits: try @fixed, fraction_bits: @fraction_bits else default_fraction_bits }
 }
 
 fn run(options: Options) -> Text {
@@ -48,6 +59,7 @@ fn run(options: Options) -> Text {
     samples: if options.real { :real } else { :complex },
     max_tries: options.tries,
     name: options.name,
+    fixed: options.fixed_point(),
   }
 
   generate.source_file(request, library)
@@ -62,7 +74,7 @@ fn main() -> u8 {
   options = cli.read<Options>("fftgen", reject_repeats: true) catch e { return cli.report(e) }
   source = run(options) catch failure {
     return match failure {
-      Mistake(_) | OrderTooLarge(_) | ConstantOutOfRange(_) | Overflow(_) =>
+      Mistake(_) | OrderTooLarge(_) | ConstantOutOfRange(_) | Overflow(_) | TooWide(_) =>
         report_error(1, "{failure}")
       BadChannels(_) | io.Error(_) => report_error(2, "{failure}")
       Mismatch(_) => report_error(4, "a bug in fftgen made a wrong routine: {failure}")
