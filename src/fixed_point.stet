@@ -1,14 +1,67 @@
-// Puts a routine into fixed point.
+// Puts a routine into fixed point, with the fraction bits or the accuracy that's asked for.
 import ./accuracy { Reference }
 import ./constants { Constants }
 import ./hundredths { Hundredths }
-import ./precision { Precision }
+import ./precision { FractionBits, Precision, SampleBits, max_fraction_bits }
 import ./routine { Routine }
-import ./scaling { Scaling, scale }
+import ./scaling { Scaling, TooWide, scale }
+
+pub data Goal { sample_bits: SampleBits, fractions: Fractions }
+
+pub type Fractions = bits(FractionBits) | max_error(Hundredths)
 
 pub data Conversion { scaling: Scaling, error: Hundredths }
 
-pub fn convert_at(
+// `least` is the least error of the conversions that fit, if any did.
+pub data Unreachable { limit: Hundredths, least: Hundredths? }
+
+pub Unreachable is Shown {
+  fn text(self) -> Text {
+    reason = if @least is some(error) {
+      "the least error is {error}"
+    } else {
+      "a temporary or a constant always needs more than 32 bits"
+    }
+
+    "--max-error {@limit} can't be met: with 1 to {max_fraction_bits} fraction bits, {reason}"
+  }
+}
+
+pub fn convert(
+  goal: Goal,
+  routine: Routine,
+  reference: Reference,
+  constants: Constants,
+) -> Conversion {
+  match goal.fractions {
+    :bits(fraction_bits) => {
+      precision = Precision { sample_bits: goal.sample_bits, fraction_bits }
+      convert_at(precision, routine, reference, constants)
+    }
+    :max_error(limit) => convert_within(limit, goal.sample_bits, routine, reference, constants)
+  }
+}
+
+// More bits can make the error worse, or a temporary narrower, so each number is tried in turn.
+fn convert_within(
+  limit: Hundredths,
+  sample_bits: SampleBits,
+  routine: Routine,
+  reference: Reference,
+  constants: Constants,
+) -> Conversion {
+  var least: Hundredths? = none
+  for fraction_bits in 1..=max_fraction_bits {
+    precision = Precision { sample_bits, fraction_bits }
+    conversion = convert_at(precision, routine, reference, constants) catch TooWide(_) { continue }
+    if conversion.error.is_at_most(limit) { return conversion }
+    if conversion.error.is_at_most(least else conversion.error) { least = conversion.error }
+  }
+
+  fail Unreachable { limit, least }
+}
+
+fn convert_at(
   precision: Precision,
   routine: Routine,
   reference: Reference,

@@ -5,15 +5,15 @@ import ./builder { Builder, Samples }
 import ./c_code { FunctionName }
 import ./channels
 import ./check { Agreement }
+import ./constants { Constants }
 import ./evaluate { Evaluator }
 import ./expand { Problem }
-import ./fixed_point { Conversion }
+import ./fixed_point { Conversion, Goal }
 import ./library { Library }
 import ./parser
 import ./precision { Precision }
 import ./routine { Counts, Routine }
 import ./search { Outcome, Tries }
-import ./constants { Constants }
 
 pub data Request {
   formula: Text,
@@ -21,7 +21,7 @@ pub data Request {
   samples: Samples,
   max_tries: Tries,
   name: FunctionName,
-  fixed: Precision? = none,
+  fixed: Goal? = none,
 }
 
 pub fn source_file(request: Request, take library: Library) -> Text {
@@ -86,16 +86,16 @@ pub fn source_file(request: Request, take library: Library) -> Text {
 }
 
 fn in_fixed_point(
-  fixed: Precision?,
+  fixed: Goal?,
   routine: Routine,
   problem: Problem,
   constants: Constants,
 ) -> Conversion? {
-  wanted = try fixed
+  goal = try fixed
 
   // What's refused in doubles is refused here too, for the same reason.
   c_code.check_constants(routine, constants)
-  fixed_point.convert_at(wanted, routine, Reference(problem, constants), constants)
+  fixed_point.convert(goal, routine, Reference(problem, constants), constants)
 }
 
 fn listing(report: [Text], code: [Text]) -> Text {

@@ -8,9 +8,11 @@ import ./c_code { ConstantOutOfRange, FunctionName }
 import ./channels { BadChannels }
 import ./check { Mismatch, Overflow }
 import ./exact { OrderTooLarge }
+import ./fixed_point { Fractions, Goal, Unreachable }
 import ./generate { Request }
+import ./hundredths { Hundredths }
 import ./library { Library }
-import ./precision { FractionBits, Precision, SampleBits }
+import ./precision { FractionBits, SampleBits }
 import ./scaling { TooWide }
 import ./search { Tries }
 import ./syntax { Mistake }
@@ -29,7 +31,12 @@ data Options {
   no_standard_rules: Bool,           // break transforms down only by your own rules
   fixed: SampleBits?,                // use fixed point, for samples of this many bits
   fraction_bits: FractionBits?,      // give constants this many fraction bits, 15 by default
-} where fraction_bits is none or fixed is not none, "--fraction-bits needs --fixed"
+  max_error: Hundredths?,            // use the fewest fraction bits whose error is at most this
+}
+  where fraction_bits is none or max_error is none,
+    "--fixed takes --fraction-bits or --max-error, but not both",
+    max_error is none or fixed is not none, "--max-error needs --fixed",
+    fraction_bits is none or fixed is not none, "--fraction-bits needs --fixed"
 
 Options is cli.Cli {
   formula as "FORMULA",
@@ -37,11 +44,18 @@ Options is cli.Cli {
   channels as "-c --channels LIST",
   name as "--name NAME",
   fixed as "--fixed B",
-  fraction_bits as "--fraction-bits Q"
+  fraction_bits as "--fraction-bits Q",
+  max_error as "--max-error E"
 }
 
-fn Options.fixed_point(self) -> Precision? {
-  Precision { sample_bits: try @fixed, fraction_bits: @fraction_bits else default_fraction_bits }
+fn Options.fixed_point(self) -> Goal? {
+  fractions: Fractions = if @max_error is some(limit) {
+    :max_error(limit)
+  } else {
+    :bits(@fraction_bits else default_fraction_bits)
+  }
+
+  Goal { sample_bits: try @fixed, fractions }
 }
 
 fn run(options: Options) -> Text {
@@ -74,8 +88,12 @@ fn main() -> u8 {
   options = cli.read<Options>("fftgen", reject_repeats: true) catch e { return cli.report(e) }
   source = run(options) catch failure {
     return match failure {
-      Mistake(_) | OrderTooLarge(_) | ConstantOutOfRange(_) | Overflow(_) | TooWide(_) =>
-        report_error(1, "{failure}")
+      Mistake(_)
+        | OrderTooLarge(_)
+        | ConstantOutOfRange(_)
+        | Overflow(_)
+        | TooWide(_)
+        | Unreachable(_) => report_error(1, "{failure}")
       BadChannels(_) | io.Error(_) => report_error(2, "{failure}")
       Mismatch(_) => report_error(4, "a bug in fftgen made a wrong routine: {failure}")
     }

@@ -276,6 +276,7 @@ test "what's refused in doubles is refused in fixed point" with scenarios {
     refusal = run_command(formula)
     expect refusal.exit_code != 0
     expect run_command("{formula} --fixed 8") == refusal
+    expect run_command("{formula} --fixed 8 --max-error 0") == refusal
   })
 }
 
@@ -287,10 +288,82 @@ test "a bad fixed-point option is refused by name" with scenarios {
     ("--fixed 8 --fraction-bits 0", "--fraction-bits"),
     ("--fixed 8 --fraction-bits 31", "--fraction-bits"),
     ("--fraction-bits 12", "--fraction-bits --fixed"),
+    ("--fixed 8 --max-error 0.125", "--max-error"),
+    ("--fixed 8 --max-error -1", "--max-error"),
+    ("--max-error 1", "--max-error --fixed"),
+    ("--fixed 8 --fraction-bits 15 --max-error 1", "--fraction-bits --max-error"),
+    ("--fraction-bits 15 --max-error 1", "--fraction-bits --max-error --fixed"),
   )
   with_tool(() => {
     refusal = run_command("F(4) {options}")
     expect refusal is CommandResult { exit_code: 2, stdout: "", .. }
     expect names.words().all(name => refusal.stderr.lines()[0].contains(name))
+  })
+}
+
+test "--max-error takes the fewest fraction bits that will do" with scenarios {
+  expected = """
+    // F(8): 8 real samples to 2 channels
+    // Cost: 12 operations (10 additions, 2 multiplications, 0 negations)
+    // Search: the cheapest of 21 breakdowns, with none left to try
+    //   F(8) by decimation_in_time, k = 2
+    //   F(4) by split_radix
+    // Check: equals the direct matrix on 8 unit inputs, in exact arithmetic
+    // Fixed point: 8-bit samples, 8-bit fractions, 11-bit values
+    //   error for any samples: at most 0.54
+    #include <stdint.h>
+    static inline int32_t transform_times(int64_t k, int32_t x)
+    \{
+      const int64_t p = k * x;
+      return (int32_t)((p + 128 - (p < 0)) >> 8);
+    }
+    void transform(const int8_t *restrict x_re,
+                   int32_t *restrict y_re, int32_t *restrict y_im)
+    \{
+      const int32_t t0 = x_re[0] - x_re[4];  // 9-bit
+      const int32_t t1 = x_re[6] - x_re[2];  // 9-bit
+      const int32_t t2 = x_re[1] - x_re[5];  // 9-bit
+      const int32_t t3 = x_re[7] - x_re[3];  // 9-bit
+      const int32_t t4 = t2 + t3;  // 10-bit
+      const int32_t t5 = t3 - t2;  // 10-bit
+      const int32_t t6 = transform_times(181, t4);  // 10-bit
+      const int32_t t7 = t0 + t6;  // 11-bit
+      const int32_t t8 = transform_times(181, t5);  // 10-bit
+      const int32_t t9 = t1 + t8;  // 11-bit
+      const int32_t t10 = t0 - t6;  // 11-bit
+      const int32_t t11 = t8 - t1;  // 11-bit
+      y_re[0] = t10; y_im[0] = t11;  // channel 3
+      y_re[1] = t7; y_im[1] = t9;  // channel 1
+    }
+
+    """
+  with_tool(() => {
+    expect run_command("F(8) --real --channels 3,1 --fixed 8 --max-error 0.75")
+      == CommandResult { stdout: expected }
+  })
+}
+
+test "--max-error can be met exactly, and passes over what's refused" with scenarios {
+  (arguments, fraction_bits) = each(
+    ("F(8) --real -c 3,1 --fixed 8 --max-error 0.54", 8),
+    ("F(4) --fixed 8 --max-error 0", 1),
+    ("diag(1+2^-30) --fixed 31 --max-error 0.5", 30),
+    ("diag(-0.99) --fixed 32 --max-error 99999999999999999999", 6),  // With fewer, K is -2^Q.
+  )
+  with_tool(() => {
+    expect run_command(arguments).stdout.contains(" {fraction_bits}-bit fractions")
+  })
+}
+
+test "a --max-error that can't be met says why" with scenarios {
+  (arguments, reason) = each(
+    ("F(8) --real --channels 3,1 --fixed 8", "the least error is 0.51"),
+    ("F(4) --fixed 31", "a temporary or a constant always needs more than 32 bits"),
+  )
+  with_tool(() => {
+    expect run_command("{arguments} --max-error 0.5") == CommandResult {
+      exit_code: 1,
+      stderr: "fftgen: --max-error 0.50 can't be met: with 1 to 30 fraction bits, {reason}\n",
+    }
   })
 }
