@@ -2,13 +2,20 @@
 import random
 import ./exact
 import ./formulas { Number }
+import ./precision { FractionBits, SampleBits }
 import ./printed { Run, Variables }
 import ./rounding
+import ./scaling { TooWide }
 
-fn source_for(formula: Str, samples: Samples = :complex, channels: Text? = none) -> Text {
+fn source_for(
+  formula: Str,
+  samples: Samples = :complex,
+  channels: Text? = none,
+  fixed: Goal? = none,
+) -> Text {
   var library = Library()
   library.add_standard_rules()
-  source_file(Request { formula, channels, samples, max_tries: 4, name: "f" }, library)
+  source_file(Request { formula, channels, samples, max_tries: 4, name: "f", fixed }, library)
 }
 
 // Runs the code with `unit` in one sample, and zero in the others.
@@ -64,6 +71,57 @@ test "the printed code computes what any formula means, at the reported cost" (
       expect reported_counts(source) == [counts.sum()] + counts
       expect run.unread.is_empty()
     }
+  }
+}
+
+// The worst cases are at the ends of the range, or near them where a rounding is worse.
+fn any_sample_part(bits: SampleBits, edit rng: random.Rng) -> F64 {
+  limit = 1 << (bits - 1)
+  inset = [0, 0, rng.below(4), rng.below(2 * limit)][rng.below(4)]
+  F64(if rng.below(2) == 0 { inset - limit } else { limit - 1 - inset })
+}
+
+test "any fixed-point routine keeps to its widths, its error and its cost" (
+  seed: u32,
+  rows: Side,
+  columns: Side,
+  samples: Samples,
+  sample_bits: SampleBits,
+  fraction_bits: FractionBits,
+) {
+  var rng = random.new(seed)
+  formula = formulas.any_formula(rows, columns, 2, edit rng)
+  goal = Goal { sample_bits, fractions: :bits(fraction_bits) }
+
+  // test/fixed.py judges which routines are refused.
+  source = source_for(formula.text, samples, fixed: goal) catch TooWide(_) { return }
+  expect source.cut_text("// Fixed point").0
+    == source_for(formula.text, samples).cut_text("//   largest error").0
+
+  reported = source.cut_text("at most ").1?.cut('\n').0.to_float() else panic("there's no error")
+  for _ in 0..20 {
+    var variables = Variables(), answers = List.filled(rows, Number {})
+    for column in 0..columns {
+      var sample = Number { re: any_sample_part(sample_bits, edit rng) }
+      variables["x_re[{column}]"] = sample.re
+      if samples == :complex {
+        sample.im = any_sample_part(sample_bits, edit rng)
+        variables["x_im[{column}]"] = sample.im
+      }
+
+      for row in 0..rows {
+        answers[row] = answers[row].plus(sample.times(formula.entries[row][column]))
+      }
+    }
+
+    run = printed.run(source, variables)
+    model_error = 1e-13 * F64(1 << sample_bits)
+    for row, answer in answers { expect error_in(run, row, answer) <= reported + model_error }
+
+    counts: List<Int> = [run.additions, run.multiplications, run.negations]
+    expect reported_counts(source) == [counts.sum()] + counts
+    expect run.unread.is_empty()
+    expect source.contains("static inline") == (run.multiplications > 0)
   }
 }
 
