@@ -1,5 +1,6 @@
-"""The routines that printed.py reads and compiled.py runs, each with the matrix that it should have."""
+"""The routines that the scripts read and run, each with the matrix that it should have."""
 import cmath
+import itertools
 import math
 import os
 import pathlib
@@ -24,10 +25,19 @@ class Case:
         steps = channel * sample % self.period
         return self.window(sample) * cmath.exp(-1j * math.tau * steps / self.period)
 
-    def source(self):
-        print(*self.arguments, flush=True)
-        command = [os.environ["PROGRAM"], *self.arguments]
-        return subprocess.run(command, stdout=subprocess.PIPE, text=True, check=True).stdout
+    def run(self, *options):
+        print(*self.arguments, *options, flush=True)
+        command = [os.environ["PROGRAM"], *self.arguments, *options]
+        return subprocess.run(command, capture_output=True, text=True)
+
+    def source(self, *options):
+        run = self.run(*options)
+        assert run.returncode == 0, run.stderr
+        return run.stdout
+
+
+def fixed_options(sample_bits, fraction_bits):
+    return f"--fixed={sample_bits}", f"--fraction-bits={fraction_bits}"
 
 
 SIZES = [*range(1, 22), 32, 60, 64]
@@ -52,4 +62,15 @@ CASES = [
         period=16,
         options=["--rules", EXAMPLE, "--no-standard-rules"],
     ),
+]
+
+# Each has its sample bits and fraction bits, and some are too wide. The model is slow, so few are
+# large.
+PRECISIONS = [(8, 15), (2, 1), (16, 30), (27, 9), (9, 4), (29, 30), (32, 2)]
+FIXED_CASES = [
+    *((case, *bits) for case, bits in zip(CASES, itertools.cycle(PRECISIONS)) if case.size <= 32),
+    *((case, 12, 15) for case in CASES[-4:]),
+    (Case(1, "diag(-2)", window=lambda sample: -2), 30, 30),
+    (Case(1, "diag(2)", window=lambda sample: 2), 30, 30),
+    (Case(1, "diag(2^-30 - 1)", window=lambda sample: 2**-30 - 1), 32, 30),
 ]

@@ -1,24 +1,32 @@
 #!/usr/bin/env python3
-"""Compiles the printed C, and compares its answers with a separately computed transform."""
+"""Compiles the printed C, and compares its answers with a separately computed transform.
+
+A fixed-point routine has to give exactly the model's answers.
+"""
 import ctypes
 import itertools
 import os
 import pathlib
+import random
 import shutil
 import subprocess
 import sys
 
-from cases import CASES
+from cases import CASES, FIXED_CASES, fixed_options
+from fixed_model import Model
 
 library_numbers = itertools.count()
 
 
-def check_values(source, size, channels, is_real, entry):
+def compiled(source):
     path = f"./routine{next(library_numbers)}.so"
-    flags = "-std=c99 -pedantic -Wall -Werror -shared -fPIC -x c -".split()
+    flags = "-std=c99 -pedantic -Wall -Werror -ftrapv -shared -fPIC -x c -".split()
     subprocess.run(["cc", *flags, "-o", path], input=source, text=True, check=True)
-    transform = ctypes.CDLL(path).transform
+    return ctypes.CDLL(path).transform
 
+
+def check_values(source, size, channels, is_real, entry):
+    transform = compiled(source)
     units = [1] if is_real else [1, 1j]
     for sample, (part, unit) in itertools.product(range(size), enumerate(units)):
         inputs = [(ctypes.c_double * size)() for _ in units]
@@ -30,9 +38,32 @@ def check_values(source, size, channels, is_real, entry):
             assert error < 1e-14, f"sample {sample}, channel {channel} is off by {error}"
 
 
+def check_fixed_point(case, sample_bits, fraction_bits):
+    run = case.run(*fixed_options(sample_bits, fraction_bits))
+    if run.returncode == 1:
+        return  # fixed.py judges the refusals.
+
+    transform = compiled(run.stdout)
+    model = Model(case, case.source(), sample_bits, fraction_bits)
+    storage = min(bits for bits in [8, 16, 32] if bits >= sample_bits)
+    array = getattr(ctypes, f"c_int{storage}") * case.size
+    parts = ["re"] if case.is_real else ["re", "im"]
+    least, greatest = model.sample_range
+    for choices in [[least], [greatest], *5 * [[least, greatest], range(least, greatest + 1)]]:
+        inputs = {part: array(*random.choices(choices, k=case.size)) for part in parts}
+        y_re, y_im = [(ctypes.c_int32 * len(case.channels))() for _ in range(2)]
+        transform(*inputs.values(), y_re, y_im)
+        samples = {f"x_{part}[{at}]": x for part in parts for at, x in enumerate(inputs[part])}
+        assert [y for pair in zip(y_re, y_im) for y in pair] == model.run(samples), samples
+
+
 if not shutil.which("cc"):
     pathlib.Path(os.environ["SKIP_FILE"]).write_text("there's no C compiler")
     sys.exit(0)
 
 for case in CASES:
     check_values(case.source(), case.size, case.channels, case.is_real, case.entry)
+
+random.seed(0)
+for fixed_case in FIXED_CASES:
+    check_fixed_point(*fixed_case)
