@@ -1,18 +1,46 @@
 // Sums of unknowns with whole weights. Their terms are sorted by unknown, with one for each at
 // most.
-import big { Integer }
+import big { Integer, power }
 
 pub data Term { unknown: Size, weight: Integer }
 
 // Both ends are included.
 pub data Range { least: Integer, greatest: Integer }
 
-pub fn scaled(factor: Integer, terms: [Term]) -> List<Term> { combined(factor, terms, factor, []) }
+pub spec fn Range.has(self, number: Int) -> Bool { @least.value() <= number <= @greatest.value() }
+
+// An unknown that isn't given a value is zero.
+pub spec fn total(terms: [Term], values: [Int]) -> Int {
+  last = terms.last() else return 0
+  total(terms[..terms.size - 1], values) + last.weight.value() * (values.get(last.unknown) else 0)
+}
+
+pub spec fn fits(number: Int, bits: Int) -> Bool {
+  -power(2, bits - 1) <= number < power(2, bits - 1)
+}
+
+pub fn scaled(factor: Integer, terms: [Term]) -> List<Term> {
+  claim every values: List<Int> {
+    total(result, values) == factor.value() * total(terms, values)
+  }
+
+  combined(factor, terms, factor, [])
+}
 
 // Returns `a` times `left` plus `b` times `right`, with like terms collected.
 pub fn combined(a: Integer, left: [Term], b: Integer, right: [Term]) -> List<Term> {
+  claim every values: List<Int> {
+    total(result, values) == a.value() * total(left, values) + b.value() * total(right, values)
+  }
+
   var sum = List<Term>(), i = 0, j = 0
   while i < left.size or j < right.size {
+    invariant 0 <= i <= left.size and 0 <= j <= right.size
+    invariant every values: List<Int> {
+      total(sum, values)
+        == a.value() * total(left[..i], values) + b.value() * total(right[..j], values)
+    }
+
     if j == right.size or (i < left.size and left[i].unknown < right[j].unknown) {
       sum.push(Term { unknown: left[i].unknown, weight: a.mul(left[i].weight) })
       i += 1
@@ -32,8 +60,22 @@ pub fn combined(a: Integer, left: [Term], b: Integer, right: [Term]) -> List<Ter
 
 // Returns the sum's range when each unknown can be anything from `low` to `high`.
 pub fn range(terms: [Term], low: Int, high: Int) -> Range {
+  claim every values: List<Int> {
+    if low <= 0 <= high and values.all(value => low <= value <= high) {
+      result.has(total(terms, values))
+    }
+  }
+
   var positive = Integer.from_int(0), negative = Integer.from_int(0)
-  for term in terms {
+  for at, term in terms {
+    invariant every values: List<Int> {
+      if low <= 0 <= high and values.all(value => low <= value <= high) {
+        positive.value() * low + negative.value() * high
+          <= total(terms[..at], values)
+          <= positive.value() * high + negative.value() * low
+      }
+    }
+
     if term.weight.negative {
       negative = negative.add(term.weight)
     } else {
@@ -48,9 +90,21 @@ pub fn range(terms: [Term], low: Int, high: Int) -> Range {
 }
 
 // Returns the fewest signed bits that hold every number in the range.
-pub fn Range.width(self) -> Int { max(signed_bits(@least), signed_bits(@greatest)) }
+pub fn Range.width(self) -> Int {
+  claim fits(@least.value(), result) and fits(@greatest.value(), result)
+
+  (for_least, for_greatest) = (signed_bits(@least), signed_bits(@greatest))
+  proof big.power_of_two_is_monotonic(
+    min(for_least, for_greatest) - 1,
+    max(for_least, for_greatest) - 1,
+  )
+  max(for_least, for_greatest)
+}
 
 pub fn signed_bits(number: Integer) -> Int {
+  claim result >= 1 and fits(number.value(), result)
+  claim result == 1 or not fits(number.value(), result - 1)
+
   if number.negative {
     number.add_int(1).magnitude.bit_length() + 1
   } else {
