@@ -1,3 +1,4 @@
+import big { Integer }
 import ./exact
 import ./precision { Precision }
 import ./routine { Input, Output }
@@ -56,7 +57,7 @@ test "each kind of step and operand in fixed point" {
   routine = each_kind_of_step(factor)
   scaling = Scaling {
     precision: Precision { sample_bits: 9, fraction_bits: 3 },
-    multipliers: Map.of_pairs([(factor, i32(-80))]),
+    multipliers: Map.of_pairs([(factor, Integer.from_int(-80))]),
     widths: [13, 14, 15, 16],
   }
 

@@ -37,7 +37,7 @@ pub spec fn assigns(line: [u8], number: Int, step: Step, name: [u8], scaling: Sc
     :subtract(_, _) => line == start + left + " - " + right + end
     :negate(_) => line == start + "-" + right + end
     :multiply(factor, _) if scaling is some(fixed) => fixed.multipliers.get(factor) is some(k)
-      and line == start + name + "_times(" + signed_decimal(k) + ", " + right + ")" + end
+      and line == start + name + "_times(" + signed_decimal(k.value()) + ", " + right + ")" + end
     :multiply(_, _) => line.starts_with(start) and line.ends_with(" * " + right + end)
   }
 }

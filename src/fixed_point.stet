@@ -33,6 +33,9 @@ pub fn convert(
   reference: Reference,
   constants: Constants,
 ) -> Conversion {
+  claim if succeeds { result.scaling.is_safe_for(routine) }
+  claim if succeeds { result.scaling.precision.sample_bits == goal.sample_bits }
+
   match goal.fractions {
     :bits(fraction_bits) => {
       precision = Precision { sample_bits: goal.sample_bits, fraction_bits }

@@ -38,16 +38,25 @@ pub fn source_file(request: Request, take library: Library) -> Text {
   // No operation is written out whose result goes unused.
   claim before c_code.function(_, written, _, _, _, _) { written.uses_every_step() }
 
+  // With --fixed, a routine is only written out with widths that hold for samples of that size.
+  claim before c_code.function(_, written, _, _, _, scaled) {
+    if request.fixed is some(goal) {
+      scaled is some(used)
+        and used.is_safe_for(written)
+        and used.precision.sample_bits == goal.sample_bits
+    } else {
+      scaled is none
+    }
+  }
+
   // The file is a report and then the code, and the report has the counts of that code's routine.
   claim if succeeds {
-    any c_code.function(_, written, _, _, _, _) returned lines {
-      any c_code.preamble(_, _, _) returned opening {
-        any listing(comments, listed) returned text {
-          result == text
-            and listed == opening + lines
-            and comments.get(1) is some(cost)
-            and states(cost, written.counts())
-        }
+    any c_code.function(name, written, _, _, _, scaled) returned lines {
+      any listing(comments, listed) returned text {
+        result == text
+          and listed == c_code.preamble(name, written, scaled) + lines
+          and comments.get(1) is some(cost)
+          and states(cost, written.counts())
       }
     }
   }

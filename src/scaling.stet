@@ -4,15 +4,17 @@ import ./constants { Constants, Real }
 import ./precision { Precision }
 import ./rounding { Rounder }
 import ./routine { Operand, Routine, Step }
-import ./terms
-import ./weighted_sum { WeightedSum }
+import ./terms { fits }
+import ./weighted_sum { Unknowns, WeightedSum }
+
+part scaled_running
 
 const max_bits = 32
 
 pub type Width = Int where 1 <= it <= max_bits
 
 // Each constant's K: the whole number that stands for it.
-pub type Multipliers = Map<Real, i32>
+pub type Multipliers = Map<Real, Integer>
 
 pub data Scaling { precision: Precision, multipliers: Multipliers, widths: List<Width> }
 
@@ -34,18 +36,32 @@ pub TooWide is Shown {
 
 // Also returns the sums of the temporaries that the outputs read.
 pub fn scale(routine: Routine, precision: Precision, constants: Constants) -> (Scaling, Sums) {
+  claim if succeeds {
+    result.0.precision == precision and result.0.is_safe_for(routine)
+  }
+
+  multipliers = multipliers_for(routine, precision, constants)
   last_readers = find_last_readers(routine)
-  var multipliers = Multipliers(), widths = List<Width>(), sums = Sums(), rounder = Rounder()
+  var widths = List<Width>(), sums = Sums()
   for number, step in routine.steps {
-    if step is :multiply(factor, _) and not multipliers.has(factor) {
-      nearest = nearest_multiplier(factor, precision, constants, edit rounder)
-      multipliers[factor] =
-        to_i32(nearest) else fail TooWide.multiplier(number, terms.signed_bits(nearest))
+    invariant widths.size == number
+    invariant every done in 0..number { has_narrow_multiplier(routine.steps[done], multipliers) }
+    invariant every run: Run {
+      if run.is_of(routine, multipliers, precision) {
+        run.agrees_with_all(sums) and run.keeps_to(widths)
+      }
+    }
+
+    if step is :multiply(factor, _) {
+      needed = terms.signed_bits(multiplier_for(factor, multipliers))
+      if needed > max_bits { fail TooWide.multiplier(number, needed) }
+      proof big.power_of_two_is_shift(needed - 1)
     }
 
     sum = result_of(step, number, sums, multipliers, precision)
     bits = sum.range(precision).width()
     widths.push(Width.of(bits) else fail TooWide.temporary(number, bits))
+    proof big.power_of_two_is_shift(bits - 1)
     sums[number] = Frozen.of(sum)
 
     // A large routine's sums would take gigabytes if they were all kept.
@@ -57,6 +73,17 @@ pub fn scale(routine: Routine, precision: Precision, constants: Constants) -> (S
   }
 
   (Scaling { precision, multipliers, widths }, sums)
+}
+
+fn multipliers_for(routine: Routine, precision: Precision, constants: Constants) -> Multipliers {
+  var multipliers = Multipliers(), rounder = Rounder()
+  for step in routine.steps {
+    if step is :multiply(factor, _) and not multipliers.has(factor) {
+      multipliers[factor] = nearest_multiplier(factor, precision, constants, edit rounder)
+    }
+  }
+
+  multipliers
 }
 
 // A half goes away from zero.
@@ -72,8 +99,6 @@ fn nearest_multiplier(
   if factor.is_negative { nearest.neg() } else { nearest }
 }
 
-fn to_i32(number: Integer) -> i32? { i32.of(try number.to_int()) }
-
 fn result_of(
   step: Step,
   number: Size,
@@ -81,6 +106,16 @@ fn result_of(
   multipliers: Multipliers,
   precision: Precision,
 ) -> WeightedSum {
+  claim every run: Run {
+    if run.is_of(run.routine, multipliers, precision)
+        and run.routine.steps.get(number) == step
+        and has_narrow_multiplier(step, multipliers)
+        and run.agrees_with_all(sums) {
+      value = run.value_of(:temporary(number))
+      result.comes_to(value, run.unknowns()) and -(1 << 63) <= value < 1 << 63
+    }
+  }
+
   match step {
     :add(left, right) => sum_of(left, sums).plus(sum_of(right, sums))
     :subtract(left, right) => sum_of(left, sums).minus(sum_of(right, sums))
@@ -90,11 +125,17 @@ fn result_of(
   }
 }
 
-pub fn multiplier_for(factor: Real, multipliers: Multipliers) -> i32 {
+pub fn multiplier_for(factor: Real, multipliers: Multipliers) -> Integer {
   multipliers.get(factor) else panic("each of the routine's constants has a multiplier")
 }
 
 pub fn sum_of(operand: Operand, sums: Sums) -> Frozen<WeightedSum> {
+  claim every run: Run {
+    if run.precision.allows(run.samples) and run.agrees_with_all(sums) {
+      run.agrees(operand, result)
+    }
+  }
+
   match operand {
     :input(input) => Frozen.of(weighted_sum.of_input(input))
     :temporary(number) => sums.get(number) else panic("a sum is kept until its last reader")

@@ -60,29 +60,36 @@ fn WeightedSum.plus_multiple(self, count: Int, other: WeightedSum) -> WeightedSu
 }
 
 // Multiplies by a fixed-point constant, and rounds. `step` is later than any that led to this sum.
-pub fn WeightedSum.times(self, multiplier: Int, step: Size, precision: Precision) -> WeightedSum {
+pub fn WeightedSum.times(
+  self,
+  multiplier: Integer,
+  step: Size,
+  precision: Precision,
+) -> WeightedSum {
   claim every unknowns: Unknowns, x: Int, product: Int {
     rounding = unknowns.roundings.get(step) else 0
-    if @comes_to(x, unknowns) and precision.rounds(multiplier, x, rounding, product) {
+    if @comes_to(x, unknowns) and precision.rounds(multiplier.value(), x, rounding, product) {
       result.comes_to(product, unknowns)
     }
   }
 
   proof big.exponents_add(2, @shift, precision.fraction_bits)
   proof big.power_of_two_is_shift(precision.fraction_bits)
-  factor = Integer.from_int(multiplier)
-  var roundings = terms.scaled(factor, @roundings)
-  if multiplier % precision.one() != 0 {
+  var roundings = terms.scaled(multiplier, @roundings)
+  is_whole = multiplier.magnitude.low_bits(precision.fraction_bits).is_zero()
+  prove is_whole == (multiplier.value() % precision.one() == 0)
+  if not is_whole {
     roundings.push(Term { unknown: step, weight: Integer.from_int(1).shl(@shift) })
   }
 
   prove every values: List<Int> {
-    rounding = if multiplier % precision.one() == 0 { 0 } else { values.get(step) else 0 }
-    total(roundings, values) == multiplier * total(@roundings, values) + power(2, @shift) * rounding
+    rounding = if is_whole { 0 } else { values.get(step) else 0 }
+    total(roundings, values)
+      == multiplier.value() * total(@roundings, values) + power(2, @shift) * rounding
   }
 
   WeightedSum {
-    samples: terms.scaled(factor, @samples),
+    samples: terms.scaled(multiplier, @samples),
     roundings,
     shift: @shift + precision.fraction_bits,
   }
