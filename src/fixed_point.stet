@@ -53,8 +53,37 @@ fn convert_within(
   reference: Reference,
   constants: Constants,
 ) -> Conversion {
+  claim if succeeds { result.error.count.value() <= limit.count.value() }
+
+  // If some number of bits would do, it takes no more than that, and doesn't give up.
+  claim every bits: FractionBits {
+    if convert_at(
+      Precision { sample_bits, fraction_bits: bits },
+      routine,
+      reference,
+      constants,
+    ) returns other and other.error.count.value() <= limit.count.value() {
+      if succeeds {
+        result.scaling.precision.fraction_bits <= bits
+      } else {
+        never (fails Unreachable)
+      }
+    }
+  }
+
   var least: Hundredths? = none
   for fraction_bits in 1..=max_fraction_bits {
+    invariant every bits in 1..fraction_bits {
+      if convert_at(
+        Precision { sample_bits, fraction_bits: bits },
+        routine,
+        reference,
+        constants,
+      ) returns other {
+        other.error.count.value() > limit.count.value()
+      }
+    }
+
     precision = Precision { sample_bits, fraction_bits }
     conversion = convert_at(precision, routine, reference, constants) catch TooWide(_) { continue }
     if conversion.error.is_at_most(limit) { return conversion }
