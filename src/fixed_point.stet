@@ -57,12 +57,7 @@ fn convert_within(
 
   // If some number of bits would do, it takes no more than that, and doesn't give up.
   claim every bits: FractionBits {
-    if convert_at(
-      Precision { sample_bits, fraction_bits: bits },
-      routine,
-      reference,
-      constants,
-    ) returns other and other.error.count.value() <= limit.count.value() {
+    if meets(limit, sample_bits, bits, routine, reference, constants) {
       if succeeds {
         result.scaling.precision.fraction_bits <= bits
       } else {
@@ -74,14 +69,7 @@ fn convert_within(
   var least: Hundredths? = none
   for fraction_bits in 1..=max_fraction_bits {
     invariant every bits in 1..fraction_bits {
-      if convert_at(
-        Precision { sample_bits, fraction_bits: bits },
-        routine,
-        reference,
-        constants,
-      ) returns other {
-        other.error.count.value() > limit.count.value()
-      }
+      not meets(limit, sample_bits, bits, routine, reference, constants)
     }
 
     precision = Precision { sample_bits, fraction_bits }
@@ -91,6 +79,20 @@ fn convert_within(
   }
 
   fail Unreachable { limit, least }
+}
+
+// Whether the routine isn't refused at this precision, and its error is within the limit.
+spec fn meets(
+  limit: Hundredths,
+  sample_bits: SampleBits,
+  fraction_bits: FractionBits,
+  routine: Routine,
+  reference: Reference,
+  constants: Constants,
+) -> Bool {
+  precision = Precision { sample_bits, fraction_bits }
+  convert_at(precision, routine, reference, constants) returns conversion
+    and conversion.error.count.value() <= limit.count.value()
 }
 
 fn convert_at(

@@ -12,7 +12,8 @@ pub fn Precision.least_sample(self) -> Int { -(1 << (@sample_bits - 1)) }
 pub fn Precision.greatest_sample(self) -> Int { (1 << (@sample_bits - 1)) - 1 }
 
 pub spec fn Precision.allows(self, samples: [Int]) -> Bool {
-  samples.all(part => @least_sample() <= part <= @greatest_sample())
+  limit = 1 << (@sample_bits - 1)
+  samples.all(part => -limit <= part < limit)
 }
 
 // The whole numbers that stand for 1 and for 1/2.
@@ -37,6 +38,5 @@ pub proof fn whole_multiplier_is_exact(
 
   if precision.rounds(k, x, rounding, product) and k % precision.one() == 0 {
     prove rounding == (product - k / precision.one() * x) * precision.one()
-    prove product - k / precision.one() * x == 0
   }
 }

@@ -37,7 +37,7 @@ pub spec fn Run.is_of(
 }
 
 spec fn Run.keeps_to(self, widths: [Width]) -> Bool {
-  every number, width in widths { fits(@value_of(:temporary(number)), width) }
+  every number, width in widths { width <= 32 and fits(@value_of(:temporary(number)), width) }
 }
 
 pub spec fn Run.value_of(self, operand: Operand) -> Int {
