@@ -31,10 +31,51 @@ Build it with `stet build -o tmp/fftgen`.
 | `--no-standard-rules` | Break transforms down only by your own rules. |
 | `--tries N` | Try at most N complete breakdowns (500 by default). |
 | `--name NAME` | Name the C function. |
+| `--fixed B` | Print a [fixed-point routine](#fixed-point) for samples of B bits, from 2 to 32. |
+| `--fraction-bits Q` | With `--fixed`, give constants Q fraction bits, from 1 to 30 (15 by default). |
+| `--max-error E` | In place of `--fraction-bits`, use the smallest Q that fits and whose error is at most E, such as `0` or `0.75`. |
 
-It exits with 1 for a mistake in a formula or a rule or for numbers that don't fit in doubles, 2 for a bad option or an unreadable file, 3 if output was lost, and 4 if its own routine fails the comparison.
+It exits with 1 for a mistake in a formula or a rule, for numbers that don't fit in doubles or in fixed point, or for a `--max-error` that can't be met. It exits with 2 for a bad option or an unreadable file, 3 if output was lost, and 4 if its own routine fails the comparison.
 
-`F(64)` takes a fraction of a second, `F(256)` about 3 seconds, `F(512)` about 20, and `F(1024)` about 150 seconds and 800 MB. Rader's rule makes some primes slow for their size, up to about 9 seconds for `F(43)`.
+`F(64)` takes a fraction of a second, `F(256)` about 3 seconds, `F(512)` about 20, and `F(1024)` about 150 seconds and 800 MB. Rader's rule makes some primes slow for their size, up to about 9 seconds for `F(43)`. `--fixed` adds about a tenth. `--max-error` may try all 30 values of Q, which takes `F(256)` to about 6 seconds.
+
+## Fixed point
+
+    $ tmp/fftgen 'F(3)' --real --channels 0,1 --fixed 12
+    // F(3): 3 real samples to 2 channels
+    // Cost: 6 operations (4 additions, 2 multiplications, 0 negations)
+    // Search: the cheapest of 2 breakdowns, with none left to try
+    //   F(3) by symmetry
+    // Check: equals the direct matrix on 3 unit inputs, in exact arithmetic
+    // Fixed point: 12-bit samples, 15-bit fractions, 14-bit values
+    //   error for any samples: at most 0.51
+    #include <stdint.h>
+    static inline int32_t transform_times(int64_t k, int32_t x)
+    {
+      const int64_t p = k * x;
+      return (int32_t)((p + 16384 - (p < 0)) >> 15);
+    }
+    void transform(const int16_t *restrict x_re,
+                   int32_t *restrict y_re, int32_t *restrict y_im)
+    {
+      const int32_t t0 = x_re[1] + x_re[2];  // 13-bit
+      const int32_t t1 = x_re[1] - x_re[2];  // 13-bit
+      const int32_t t2 = x_re[0] + t0;  // 14-bit
+      const int32_t t3 = transform_times(16384, t0);  // 12-bit
+      const int32_t t4 = x_re[0] - t3;  // 13-bit
+      const int32_t t5 = transform_times(-28378, t1);  // 13-bit
+      y_re[0] = t2; y_im[0] = 0;  // channel 0
+      y_re[1] = t4; y_im[1] = t5;  // channel 1
+    }
+
+The operations are the same as in doubles. Each part of each sample has to be from -2^(B-1) to 2^(B-1) - 1, even if its type holds more. A constant c becomes K, the whole number nearest to c × 2^Q, and the helper gives the whole number nearest to K × x / 2^Q. In both, halves go away from zero. A call of the helper counts as one multiplication.
+
+Each temporary's line ends with the signed bits that it needs, and "values" is the largest of those and B. The error is how far the real or imaginary part of any output can be from the direct matrix's answer, rounded up. Both allow for the worst samples, and for every rounding being off by a half in the worse direction, so real samples may never reach them. If a temporary or a K needs more than 32 bits, the routine is refused. The search doesn't look at widths or error.
+
+The printed code assumes this of its compiler:
+- It's C99 or later, and `<stdint.h>` has the exact-width types from `int8_t` to `int64_t`.
+- `int` has at least 32 bits, since C adds, subtracts and negates 8-bit and 16-bit samples as `int`s.
+- `>>` on a negative `int64_t` is an arithmetic shift, which rounds down. C leaves that to the compiler, and GCC, Clang and MSVC all do it.
 
 ## Formulas
 
@@ -77,17 +118,20 @@ A transform's definition is always a candidate too. The [standard rules](src/sta
 
 | Proved | Where the proof stops, and tests take over |
 |-|-|
-| **Counts.** The report's additions, multiplications and negations each equal the number of lines in the function's body that show that operation, and its total is their sum. | The digits of a constant, the function's heading, the other lines of the report, and sending the text to standard output. |
+| **Counts.** The report's additions, multiplications and negations each equal the number of lines in the function's body that show that operation, and its total is their sum. | The digits of a double, the function's heading, the fixed-point helper, the other lines of the report, and sending the text to standard output. |
 | **Temporaries.** Line n of the body assigns `tn`, and no other line does. A line only reads temporaries from the lines above it. | The order of the simplifier's steps is checked on every run, and proved from there to the text. |
 | **Unwanted work.** Removing it leaves each requested channel with exactly the same expression. The printed routine has no operation whose result is unused. | Reading `--channels`. |
 | **Zero and one.** A constant is taken for 0 or 1 just when its exact form is that number's. So are its real and imaginary parts, and the sums and products of those, which can also be -1. That includes products that are remembered. The simplifier never multiplies by one that's taken for 0, 1 or -1. | That the exact arithmetic is right and gives each number just one form, and the shortcut for a product with 1 or -1. |
 | **Permutations.** A matrix that's made only of permutations, by products, Kronecker products and breakdowns of the same kind, gives a routine with no operations. | That `perm`, `I` and `L` are read as permutations. Also those that are written with `matrix`, `blocks` or `diag`, or stand beside other factors. NOTES.md has a case in which the order of the channels changes the cost. |
 | **The search.** It builds at most `--tries` routines, and returns one of them with its breakdowns. None of the others has fewer operations, or as many with fewer multiplications. | Which breakdowns the rules offer, that the first of equal routines wins, and that "none left to try" is true. |
 | **The comparison.** No routine is written as C until it has equalled the direct matrix in every requested channel, for a 1 in each sample and an i in each complex one, and has given finite answers for those in doubles. | Reading the formula and the options, multiplying the formula out, running the routine's steps, and the reported error in doubles, which has no limit. |
+| **Widths.** For any samples in range, each temporary of a fixed-point routine fits the width on its line. No width is above 32, and each K that's printed fits in 32 bits. | That the compiled C does the arithmetic that the proof describes, which rests on the helper's text and the types in the heading. Also that K is the nearest whole number, that the widths are no larger than they should be, and the report's "values". |
+| **`--max-error`.** The error that's worked out for the chosen Q is at most E, and each smaller Q is refused or has an error above E. | Working out the error. So it's only tested that an output is never further from the direct matrix's answer than the report says. |
 
 The simplifier and the rules aren't proved right. Instead, every run checks the routine by that comparison, and checks each breakdown that a rule offers against its transform's definition.
 
 The routine and the direct matrix share the reading of the formula and the exact arithmetic, so the comparison can't see a slip in either. These tests judge them separately:
-- src/generate.tests makes up formulas, reads and runs the printed C, and compares it with a model of the language in floats. It also recounts the operations, and measures the reported error again.
+- src/generate.tests makes up formulas, reads and runs the printed C, and compares it with a model of the language in floats. It also recounts the operations, and measures the reported error again. In fixed point, it tries the widths and the error on extreme samples.
 - src/exact.tests decides by cyclotomic polynomials which sums of roots are 0, 1 or -1.
 - test/printed.py recounts the operations and checks the temporaries in the built program's output, up to `F(256)`. test/compiled.py compiles the same routines, and compares their answers with a separately computed transform. Only that script needs a C compiler, and it's skipped if there's none.
+- test/fixed.py works out each K, width, error and refusal again by a plain model, up to `F(256)`. test/compiled.py checks that the compiled fixed-point routines give exactly that model's answers.
