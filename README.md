@@ -70,7 +70,7 @@ It exits with 1 for a mistake in a formula or a rule, for numbers that don't fit
 
 The operations are the same as in doubles. Each part of each sample has to be from -2^(B-1) to 2^(B-1) - 1, even if its type holds more. A constant c becomes K, the whole number nearest to c × 2^Q, and the helper gives the whole number nearest to K × x / 2^Q. In both, halves go away from zero. A call of the helper counts as one multiplication.
 
-Each temporary's line ends with the signed bits that it needs, and "values" is the largest of those and B. The error is how far the real or imaginary part of any output can be from the direct matrix's answer, rounded up. Both allow for the worst samples, and for every rounding being off by a half in the worse direction, so real samples may never reach them. If a temporary or a K needs more than 32 bits, the routine is refused. The search doesn't look at widths or error.
+Each temporary's line ends with the signed bits that it needs, and "values" is the largest of those and B. The error is how far the real or imaginary part of any output can be from the direct matrix's answer, rounded up. Both allow for the worst samples, and for every rounding being off by a half in the worse direction, so a routine may never reach them. If a temporary or a K needs more than 32 bits, the routine is refused. The search doesn't look at widths or error.
 
 The printed code assumes this of its compiler:
 - It's C99 or later, and `<stdint.h>` has the exact-width types from `int8_t` to `int64_t`.
