@@ -1,7 +1,7 @@
 # Notes
 
 ## Open questions
-- **Does any of your compilers have a 16-bit `int`?** The ticket's printed form adds 8-bit and 16-bit samples with no cast, so C adds them as `int`s. Rule 8 therefore needs an `int` of at least 32 bits, as README.md says. The alternative is to cast each sample to `int32_t`.
+- **May an in-place routine copy samples into temporaries?** In `perm(1, 0)` or `diag(i)`, a store reads a sample that an earlier store has changed, and none of the ticket's cases shows that. To keep rule 1, such a sample is copied after the arithmetic, as in `const double t1 = x_re[0];`. Storing the channels in another order could save most copies, but the ticket fixes the order.
 
 ## Rules that must always hold
 1. A printed routine gives the same answer as the direct matrix on every unit input, in each channel that I asked for. It's equal in exact arithmetic, and finite in doubles.
@@ -13,8 +13,10 @@
 7. The search stays within its bound, and I get the cheapest routine that it tried.
 8. For any samples in range, nothing in a fixed-point routine overflows, and every temporary fits the width on its line.
 9. For any samples in range, no part of a fixed-point routine's output is further from the direct matrix's answer than the reported error.
+10. An in-place routine leaves every position after the last stored channel as it was.
+11. With `--real`, no channel depends on what `x_im` held before the call.
 
-Rules 1 to 7 hold for fixed-point routines too, with the exact comparison made before any rounding.
+Rules 1 to 7 hold for fixed-point routines too, with the exact comparison made before any rounding. Rules 1 to 9 hold for in-place routines too.
 
 ## Other rules
 - A subtraction counts as an addition. Loads, stores and the sign of a constant are free.
@@ -32,6 +34,7 @@ Rules 1 to 7 hold for fixed-point routines too, with the exact comparison made b
 - A formula that's refused in doubles is refused with `--fixed` too, with the same message. That includes a constant that's too small for a double, though its K would be 0.
 - Of the numbers that need more than 32 bits, the first is the one on the earliest line, and a line's K comes before its temporary.
 - `--max-error` needs a digit on each side of its point, so `.5` and `1.` are refused, as is `0.750`.
+- An in-place routine copies a part of a sample at most once, and its copies come in the order that the stores need them. A store such as `x_re[0] = x_re[0]` changes nothing, so it causes no copy.
 
 The owner has decided these, which used to be open questions:
 - Routines are C99, with real and imaginary parts in separate arrays.
@@ -42,3 +45,4 @@ The owner has decided these, which used to be open questions:
 - Stages of additions don't cancel, so `F(4) * F(4) / 4` takes 40 operations although it multiplies out to a permutation.
 - A larger transform inside a rule, such as `F(16)` in Bluestein's rule for `F(7)`, is left as its definition.
 - `--name` refuses only C99's keywords and what isn't an identifier. Names that C reserves, such as `sin`, `__func__` and `int32_t`, are left to the compiler.
+- None of the compilers has an `int` of fewer than 32 bits, so 8-bit and 16-bit samples are added with no cast.
