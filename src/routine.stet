@@ -19,6 +19,10 @@ pub type Step =
 
 pub data Output { re: Operand, im: Operand }
 
+pub fn Output.part(self, which: Part) -> Operand {
+  if which == :re { @re } else { @im }
+}
+
 // Whether the operand has a value by the time that `step_count` steps have run.
 pub fn Operand.is_ready_after(self, step_count: Int) -> Bool {
   if self is :temporary(number) { number < step_count } else { true }
