@@ -3,9 +3,10 @@
 // A routine with a scaling is written in fixed point, and one without in doubles.
 import ./builder { Samples }
 import ./constants { Constants, Real }
-import ./routine { Counts, Operand, Output, Routine, Step }
+import ./routine { Counts, Input, Operand, Output, Routine, Step }
 import ./precision { SampleBits }
 import ./scaling { Scaling, multiplier_for }
+import ./storing { Placement, stores_for }
 
 part c_reading
 
@@ -63,33 +64,87 @@ pub fn function(
   samples: Samples,
   constants: Constants,
   scaling: Scaling?,
+  placement: Placement = :separate,
 ) -> List<Text> {
   require channels.size == routine.outputs.size
 
+  spec top = if placement == :in_place { 2 } else { 3 }
+
   // The body has the routine's counts, if you count them from its text.
   claim if succeeds {
-    result.size > 3 and has_counts(result[3..], routine.counts())
+    result.size > top and has_counts(result[top..], routine.counts())
   }
 
-  // Line n of the body assigns temporary n, by step n. Then the outputs are stored, and that's all.
+  // Line n of the body assigns temporary n, by step n.
   claim if succeeds {
-    result.size == 3 + routine.steps.size + routine.outputs.size + 1
-  }
-
-  claim if succeeds {
-    every number, step in routine.steps { assigns(result[3 + number], number, step, name, scaling) }
-  }
-
-  claim if succeeds {
-    every at, output in routine.outputs {
-      stores(result[3 + routine.steps.size + at], at, output, channels[at], scaling)
+    every number, step in routine.steps {
+      assigns(result[top + number], number, step, name, scaling)
     }
   }
 
+  // Any copies assign the next temporaries. Then the outputs are stored, and that's all.
+  claim if succeeds {
+    planned = stores_for(routine, placement)
+    first_store = top + routine.steps.size + planned.copies.size
+    result.size == first_store + routine.outputs.size + 1
+      and (every at, input in planned.copies {
+        number = routine.steps.size + at
+        copies(result[top + number], number, input, scaling)
+      })
+      and every at, output in planned.outputs {
+        stores(result[first_store + at], at, output, channels[at], scaling, placement)
+      }
+  }
+
+  var step_lines = List<Text>()
+  for number, step in routine.steps {
+    invariant step_lines.size == number
+    invariant every done in 0..number {
+      assigns(step_lines[done], done, routine.steps[done], name, scaling)
+    }
+
+    invariant step_lines.count(line => adds(line))
+      == routine.steps[..number].count(done => done is :add(_, _) | :subtract(_, _))
+    invariant step_lines.count(line => multiplies(line))
+      == routine.steps[..number].count(done => done is :multiply(_, _))
+    invariant step_lines.count(line => negates(line))
+      == routine.steps[..number].count(done => done is :negate(_))
+
+    step_lines.push(assignment(number, step, name, constants, scaling))
+  }
+
+  prove has_counts(step_lines, routine.counts())
+  ending = stores_for(routine, placement)
+  copy_lines = List.filled_by(ending.copies.size, at => {
+    sample_copy(routine.steps.size + at, ending.copies[at], scaling)
+  })
+
+  store_lines = List.filled_by(ending.outputs.size, at => {
+    store(at, ending.outputs[at], channels[at], scaling, placement)
+  })
+
+  spec free = Counts { additions: 0, multiplications: 0, negations: 0 }
+  prove has_counts(copy_lines, free) and has_counts(store_lines, free)
+  prove not adds("}") and not multiplies("}") and not negates("}")
+  body = step_lines + copy_lines + store_lines + ["}"]
+  prove has_counts(body, routine.counts())
+  heading(name, samples, scaling, placement) + ["\{"] + body
+}
+
+fn heading(
+  name: FunctionName,
+  samples: Samples,
+  scaling: Scaling?,
+  placement: Placement,
+) -> List<Text> {
   (x_type, y_type) = if scaling is some(fixed) {
     (sample_type(fixed.precision.sample_bits), "int32_t")
   } else {
     ("double", "double")
+  }
+
+  if placement == :in_place {
+    return ["void {name}({y_type} *restrict x_re, {y_type} *restrict x_im)"]
   }
 
   inputs = match samples {
@@ -97,50 +152,10 @@ pub fn function(
     :complex => "const {x_type} *restrict x_re, const {x_type} *restrict x_im"
   }
 
-  var lines: List<Text> = [
+  [
     "void {name}({inputs},",
     " ".repeat("void {name}(".size) + "{y_type} *restrict y_re, {y_type} *restrict y_im)",
-    "\{",
   ]
-  for number, step in routine.steps {
-    invariant lines.size == 3 + number
-    invariant every done in 0..number {
-      assigns(lines[3 + done], done, routine.steps[done], name, scaling)
-    }
-
-    invariant lines[3..].count(line => adds(line))
-      == routine.steps[..number].count(done => done is :add(_, _) | :subtract(_, _))
-    invariant lines[3..].count(line => multiplies(line))
-      == routine.steps[..number].count(done => done is :multiply(_, _))
-    invariant lines[3..].count(line => negates(line))
-      == routine.steps[..number].count(done => done is :negate(_))
-
-    lines.push(assignment(number, step, name, constants, scaling))
-  }
-
-  for at, output in routine.outputs {
-    invariant lines.size == 3 + routine.steps.size + at
-    invariant every number, step in routine.steps {
-      assigns(lines[3 + number], number, step, name, scaling)
-    }
-
-    invariant every done in 0..at {
-      stores(
-        lines[3 + routine.steps.size + done],
-        done,
-        routine.outputs[done],
-        channels[done],
-        scaling,
-      )
-    }
-
-    invariant has_counts(lines[3..], routine.counts())
-
-    lines.push(store(at, output, channels[at], scaling))
-  }
-
-  lines.push("}")
-  lines
 }
 
 table sample_type(bits: SampleBits) -> Str {
@@ -166,12 +181,21 @@ fn assignment(
   "  const int32_t t{number} = {value};  // {fixed.widths[number]}-bit"
 }
 
-fn store(at: Size, output: Output, channel: Size, scaling: Scaling?) -> Text {
-  claim stores(result, at, output, channel, scaling)
+fn sample_copy(number: Size, input: Input, scaling: Scaling?) -> Text {
+  claim copies(result, number, input, scaling)
+  claim not adds(result) and not multiplies(result) and not negates(result)
+
+  value = operand(:input(input), scaling)
+  fixed = scaling else return "  const double t{number} = {value};"
+  "  const int32_t t{number} = {value};  // {fixed.precision.sample_bits}-bit"
+}
+
+fn store(at: Size, output: Output, channel: Size, scaling: Scaling?, placement: Placement) -> Text {
+  claim stores(result, at, output, channel, scaling, placement)
   claim not adds(result) and not multiplies(result) and not negates(result)
 
   (re, im) = (operand(output.re, scaling), operand(output.im, scaling))
-  "  y_re[{at}] = {re}; y_im[{at}] = {im};  // channel {channel}"
+  "  {placement.arrays}_re[{at}] = {re}; {placement.arrays}_im[{at}] = {im};  // channel {channel}"
 }
 
 fn arithmetic(step: Step, name: FunctionName, constants: Constants, scaling: Scaling?) -> Text {

@@ -82,5 +82,29 @@ test "each kind of step and operand in fixed point" {
   expect preamble("f", Routine([], []), scaling) == ["#include <stdint.h>"]
 }
 
+test "in place, a copy is the next temporary, and is as wide as the samples" {
+  (re, im) = (Input { sample: 0, part: :re }, Input { sample: 0, part: :im })
+  times_i = Routine([:negate(:input(im))], [Output { re: :temporary(0), im: :input(re) }])
+  expect function("f", times_i, [7], :complex, Constants(), none, :in_place).join("\n") == """
+    void f(double *restrict x_re, double *restrict x_im)
+    \{
+      const double t0 = -x_im[0];
+      const double t1 = x_re[0];
+      x_re[0] = t0; x_im[0] = t1;  // channel 7
+    }
+    """
+
+  precision = Precision { sample_bits: 9, fraction_bits: 3 }
+  scaling = Scaling { precision, multipliers: Map(), widths: [10] }
+  expect function("f", times_i, [7], :complex, Constants(), scaling, :in_place).join("\n") == """
+    void f(int32_t *restrict x_re, int32_t *restrict x_im)
+    \{
+      const int32_t t0 = -x_im[0];  // 10-bit
+      const int32_t t1 = x_re[0];  // 9-bit
+      x_re[0] = t0; x_im[0] = t1;  // channel 7
+    }
+    """
+}
+
 expect [2, 8, 9, 16, 17, 32].map(bits => sample_type(bits))
   == ["int8_t", "int8_t", "int16_t", "int16_t", "int32_t", "int32_t"]

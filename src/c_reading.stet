@@ -42,10 +42,27 @@ pub spec fn assigns(line: [u8], number: Int, step: Step, name: [u8], scaling: Sc
   }
 }
 
-pub spec fn stores(line: [u8], at: Int, output: Output, channel: Int, scaling: Scaling?) -> Bool {
+// In fixed point, a copy is as wide as the samples are.
+pub spec fn copies(line: [u8], number: Int, input: Input, scaling: Scaling?) -> Bool {
   opaque
-  re = "y_re[" + signed_decimal(at) + "] = " + name_of(output.re, scaling)
-  im = "y_im[" + signed_decimal(at) + "] = " + name_of(output.im, scaling)
+  statement = "t" + signed_decimal(number) + " = " + name_of(:input(input), scaling) + ";"
+  fixed = scaling else return line == "  const double " + statement
+  width = signed_decimal(fixed.precision.sample_bits)
+  line == "  const int32_t " + statement + "  // " + width + "-bit"
+}
+
+pub spec fn stores(
+  line: [u8],
+  at: Int,
+  output: Output,
+  channel: Int,
+  scaling: Scaling?,
+  placement: Placement,
+) -> Bool {
+  opaque
+  arrays: [u8] = if placement == :in_place { "x" } else { "y" }
+  re = arrays + "_re[" + signed_decimal(at) + "] = " + name_of(output.re, scaling)
+  im = arrays + "_im[" + signed_decimal(at) + "] = " + name_of(output.im, scaling)
   line == "  " + re + "; " + im + ";  // channel " + signed_decimal(channel)
 }
 

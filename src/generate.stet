@@ -14,6 +14,7 @@ import ./parser
 import ./precision { Precision }
 import ./routine { Counts, Routine }
 import ./search { Outcome, Tries }
+import ./storing { Placement }
 
 pub data Request {
   formula: Text,
@@ -22,11 +23,12 @@ pub data Request {
   max_tries: Tries,
   name: FunctionName,
   fixed: Goal? = none,
+  placement: Placement = :separate,
 }
 
 pub fn source_file(request: Request, take library: Library) -> Text {
   // A routine is only written out after it has matched the direct matrix.
-  claim before c_code.function(_, written, outputs, samples, constants, _) {
+  claim before c_code.function(_, written, outputs, samples, constants, _, _) {
     any check.compare(checked, posed, known) returned _ {
       checked == written
         and posed.channels == outputs
@@ -36,10 +38,10 @@ pub fn source_file(request: Request, take library: Library) -> Text {
   }
 
   // No operation is written out whose result goes unused.
-  claim before c_code.function(_, written, _, _, _, _) { written.uses_every_step() }
+  claim before c_code.function(_, written, _, _, _, _, _) { written.uses_every_step() }
 
   // With --fixed, a routine is only written out with widths that hold for samples of that size.
-  claim before c_code.function(_, written, _, _, _, scaled) {
+  claim before c_code.function(_, written, _, _, _, scaled, _) {
     if request.fixed is some(goal) {
       scaled is some(used)
         and used.is_safe_for(written)
@@ -51,7 +53,7 @@ pub fn source_file(request: Request, take library: Library) -> Text {
 
   // The file is a report and then the code, and the report has the counts of that code's routine.
   claim if succeeds {
-    any c_code.function(name, written, _, _, _, scaled) returned lines {
+    any c_code.function(name, written, _, _, _, scaled, _) returned lines {
       any listing(comments, listed) returned text {
         result == text
           and listed == c_code.preamble(name, written, scaled) + lines
@@ -90,6 +92,7 @@ pub fn source_file(request: Request, take library: Library) -> Text {
   scaling = conversion?.scaling
   code = c_code.function(
     request.name, outcome.routine, problem.channels, problem.samples, builder.constants, scaling,
+    request.placement,
   )
   listing(report, c_code.preamble(request.name, outcome.routine, scaling) + code)
 }

@@ -26,6 +26,7 @@ data Options {
   rules: List<cli.File>,             // read transforms and rules from this file
   channels: Text?,                   // compute only these channels, as in 0,4..7
   real: Bool,                        // the samples have no imaginary part
+  in_place: Bool,                    // overwrite the samples, given room for max(samples, channels)
   tries: Tries = 500,                // try at most this many breakdowns
   name: FunctionName = "transform",  // the C function's name
   no_standard_rules: Bool,           // break transforms down only by your own rules
@@ -74,6 +75,7 @@ fn run(options: Options) -> Text {
     max_tries: options.tries,
     name: options.name,
     fixed: options.fixed_point(),
+    placement: if options.in_place { :in_place } else { :separate },
   }
 
   generate.source_file(request, library)
