@@ -113,6 +113,17 @@ pub fn any_formula(rows: Int, columns: Int, depth: Int, edit rng: Rng) -> Formul
   }
 }
 
+// Each row takes one sample, so many parts of the channels need no arithmetic.
+pub fn any_selection(rows: Int, columns: Int, edit rng: Rng) -> Text {
+  lines = List.filled_by(rows, _ => {
+    var entries = List<Str>.filled(columns, "0")
+    entries[rng.below(columns)] = ["1", "1", "1", "i", "-i", "-1", "0", "1 + i"][rng.below(8)]
+    "[{entries.join(", ")}]"
+  })
+
+  "matrix([{lines.join(", ")}])"
+}
+
 fn block_formula(rows: Int, columns: Int, depth: Int, edit rng: Rng) -> Formula {
   (top, left) = (1 + rng.below(rows - 1), 1 + rng.below(columns - 1))
   a = any_formula(top, left, depth, edit rng)

@@ -12,10 +12,12 @@ fn source_for(
   samples: Samples = :complex,
   channels: Text? = none,
   fixed: Goal? = none,
+  placement: Placement = :separate,
 ) -> Text {
   var library = Library()
   library.add_standard_rules()
-  source_file(Request { formula, channels, samples, max_tries: 4, name: "f", fixed }, library)
+  request = Request { formula, channels, samples, max_tries: 4, name: "f", fixed, placement }
+  source_file(request, library)
 }
 
 // Runs the code with `unit` in one sample, and zero in the others.
@@ -123,6 +125,52 @@ test "any fixed-point routine keeps to its widths, its error and its cost" (
     expect run.unread.is_empty()
     expect source.contains("static inline") == (run.multiplications > 0)
   }
+}
+
+test "in place, any routine leaves the same channels, and changes nothing after them" (
+  seed: u32,
+  rows: Side,
+  columns: Side,
+  samples: Samples,
+  is_fixed: Bool,
+) {
+  var rng = random.new(seed), wanted = List.filled_by(rows, row => "{row}")
+  rng.shuffle(edit wanted)
+  wanted.truncate(1 + rng.below(2 * rows))
+  fixed: Goal? = if is_fixed { Goal { sample_bits: 8, fractions: :bits(8) } } else { none }
+
+  // A run panics if it reads what isn't set here, such as the x_im of real samples.
+  var before = Variables()
+  for column in 0..columns {
+    before["x_re[{column}]"] = F64(127 - 7 * column)
+    if samples == :complex { before["x_im[{column}]"] = F64(11 * column - 128) }
+  }
+
+  for formula in [
+    formulas.any_formula(rows, columns, 1, edit rng).text,
+    formulas.any_selection(rows, columns, edit rng),
+  ] {
+    separate = source_for(formula, samples, wanted.join(","), fixed)
+    in_place = source_for(formula, samples, wanted.join(","), fixed, :in_place)
+    expect in_place.cut_text("void").0 == separate.cut_text("void").0
+    expect temporaries(in_place).starts_with(temporaries(separate))
+
+    var expected = copy before
+    for name, value in printed.run(separate, before).variables {
+      if name.starts_with("y_") { expected[name.replace("y_", "x_")] = value }
+    }
+
+    run = printed.run(in_place, before)
+    expect run.variables.filter((name, _) => not name.starts_with("t")) == expected
+
+    counts: List<Int> = [run.additions, run.multiplications, run.negations]
+    expect reported_counts(in_place) == [counts.sum()] + counts
+    expect run.unread.is_empty()
+  }
+}
+
+fn temporaries(source: Str) -> Text {
+  source.lines().filter(line => line.starts_with("  const")).join("\n")
 }
 
 // Returns the largest error of a Fourier transform's code on any unit input.

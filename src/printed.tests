@@ -5,6 +5,7 @@ pub type Variables = Map<Text, F64>
 
 pub data Run {
   variables: Variables,
+  assigned: Set<Text>,
   unread: Set<Text> = Set(),  // the temporaries that nothing has read
   fraction_bits: Int?,        // what the helper shifts by, if there is one
   additions: Int = 0,
@@ -15,7 +16,10 @@ pub data Run {
 // Panics if a name is assigned twice, is read before it's assigned, or doesn't fit its width.
 pub fn run(source: Str, take samples: Variables) -> Run {
   fraction_bits = source.cut_text(">> ").1?.cut(')').0.to_int()
-  var state = Run { variables: samples, fraction_bits }
+
+  // In place, each sample can be stored over once.
+  assigned = if source.contains("y_re") { Set.of(samples.keys()) } else { Set<Text>() }
+  var state = Run { variables: samples, assigned, fraction_bits }
   lines = source.lines()
   start = lines.find_last_where(line => line == "\{") else panic("there's no body")
   for line in lines[start + 1..lines.size - 1] {
@@ -76,7 +80,8 @@ fn Run.assign(edit self, name: Str, statement: Str) {
     else => panic("can't read {statement}")
   }
 
-  if @variables.put(name, value) is not none { panic("{name} is assigned twice") }
+  if not @assigned.add(name) { panic("{name} is assigned twice") }
+  @variables[name] = value
 }
 
 fn Run.load(edit self, name: Str) -> F64 {

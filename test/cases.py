@@ -74,3 +74,16 @@ FIXED_CASES = [
     (Case(1, "diag(2)", window=lambda sample: 2), 30, 30),
     (Case(1, "diag(2^-30 - 1)", window=lambda sample: 2**-30 - 1), 32, 30),
 ]
+
+# These are only compared with the same command without --in-place, so their matrices aren't given.
+IN_PLACE_CASES = [
+    Case(64),
+    Case(15, channels=[14, 0, 3]),
+    Case(16, channels=range(9), is_real=True),
+    Case(256, "L(256, 16)"),
+    Case(4, "I(4)", channels=[3, 0]),
+    Case(1, "diag(i)"),
+    Case(3, "diag(i, 1, -i) * perm(0, 2, 1)", is_real=True),
+    Case(2, "blocks([[F(2)], [I(2)], [i * I(2)]])", channels=range(6)),
+    Case(2, "blocks([[O(1, 2)], [I(2)], [F(2) / 3]])", channels=range(5), is_real=True),
+]

@@ -1,7 +1,8 @@
 #!/usr/bin/env python3
 """Compiles the printed C, and compares its answers with a separately computed transform.
 
-A fixed-point routine has to give exactly the model's answers.
+A fixed-point routine has to give exactly the model's answers, and an in-place routine exactly
+those of the same command without --in-place.
 """
 import ctypes
 import itertools
@@ -12,16 +13,16 @@ import shutil
 import subprocess
 import sys
 
-from cases import CASES, FIXED_CASES, fixed_options
+from cases import CASES, FIXED_CASES, IN_PLACE_CASES, fixed_options
 from fixed_model import Model
 
 library_numbers = itertools.count()
 
 
-def compiled(source):
+def compiled(source, *options):
     path = f"./routine{next(library_numbers)}.so"
     flags = "-std=c99 -pedantic -Wall -Werror -ftrapv -shared -fPIC -x c -".split()
-    subprocess.run(["cc", *flags, "-o", path], input=source, text=True, check=True)
+    subprocess.run(["cc", *options, *flags, "-o", path], input=source, text=True, check=True)
     return ctypes.CDLL(path).transform
 
 
@@ -57,6 +58,19 @@ def check_fixed_point(case, sample_bits, fraction_bits):
         assert [y for pair in zip(y_re, y_im) for y in pair] == model.run(samples), samples
 
 
+def check_in_place(case, item, *options):
+    separate = compiled(case.source(*options))
+    # An optimizer is what would take advantage of `restrict`.
+    in_place = compiled(case.source(*options, "--in-place"), "-O2")
+    count = len(case.channels)
+    room = max(case.size, count) + 2  # The last two show a store beyond the arrays' room.
+    x_re, x_im = [(item * room)(*random.sample(range(-(2**16), 2**16), room)) for _ in range(2)]
+    y_re, y_im = [(item * room)(*x) for x in [x_re, x_im]]
+    separate(*([x_re] if case.is_real else [x_re, x_im]), y_re, y_im)
+    in_place(x_re, x_im)
+    assert (bytes(x_re), bytes(x_im)) == (bytes(y_re), bytes(y_im))
+
+
 if not shutil.which("cc"):
     pathlib.Path(os.environ["SKIP_FILE"]).write_text("there's no C compiler")
     sys.exit(0)
@@ -67,3 +81,7 @@ for case in CASES:
 random.seed(0)
 for fixed_case in FIXED_CASES:
     check_fixed_point(*fixed_case)
+
+for case in IN_PLACE_CASES:
+    check_in_place(case, ctypes.c_double)
+    check_in_place(case, ctypes.c_int32, *fixed_options(17, 15))
