@@ -68,6 +68,9 @@ pub fn function(
 ) -> List<Text> {
   require channels.size == routine.outputs.size
 
+  // The comparison takes x_im to be zero for real samples, but in place it can hold anything.
+  require samples == :complex or not routine.reads_imaginary_part()
+
   spec top = if placement == :in_place { 2 } else { 3 }
 
   // The body has the routine's counts, if you count them from its text.

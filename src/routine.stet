@@ -57,6 +57,13 @@ pub fn Routine.new(take steps: List<Step>, take outputs: List<Output>) -> Routin
   Routine { steps, outputs }
 }
 
+pub fn Routine.reads_imaginary_part(self) -> Bool {
+  @steps.any(step => step.operands().0.is_imaginary_part() or step.operands().1.is_imaginary_part())
+    or @outputs.any(output => output.re.is_imaginary_part() or output.im.is_imaginary_part())
+}
+
+fn Operand.is_imaginary_part(self) -> Bool { self is :input(input) and input.part == :im }
+
 // A subtraction counts as an addition.
 pub data Counts { additions: Size, multiplications: Size, negations: Size }
 

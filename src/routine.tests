@@ -24,3 +24,10 @@ test "a temporary can't be used before it's assigned" {
   expect not is_in_order([:negate(:temporary(1)), :add(x, y)], [])
   expect not is_in_order([:add(x, y)], [Output { re: x, im: :temporary(1) }])
 }
+
+test "an imaginary part is found wherever it's read" {
+  (left, right) = (each(x, y), each(x, y))
+  is_read = left == y or right == y
+  expect Routine([:add(left, right)], []).reads_imaginary_part() == is_read
+  expect Routine([], [Output { re: left, im: right }]).reads_imaginary_part() == is_read
+}
