@@ -27,6 +27,7 @@ Build it with `stet build -o tmp/fftgen`.
 |-|-|
 | `-c`, `--channels 0,4..7` | Compute only these channels. They're stored side by side, in this order. |
 | `--real` | The samples have no imaginary part. |
+| `--in-place` | Store the channels [where the samples were](#in-place). |
 | `-r`, `--rules FILE` | Read your own transforms and rules. It can be repeated. |
 | `--no-standard-rules` | Break transforms down only by your own rules. |
 | `--tries N` | Try at most N complete breakdowns (500 by default). |
@@ -76,6 +77,29 @@ The printed code assumes this of its compiler:
 - It's C99 or later, and `<stdint.h>` has the exact-width types from `int8_t` to `int64_t`.
 - `int` has at least 32 bits, since C adds, subtracts and negates 8-bit and 16-bit samples as `int`s.
 - `>>` on a negative `int64_t` is an arithmetic shift, which rounds down. C leaves that to the compiler, and GCC, Clang and MSVC all do it.
+
+## In place
+
+    $ tmp/fftgen 'diag(1, i) * perm(1, 0)' --in-place
+    // diag(1, i) * perm(1, 0): 2 complex samples to 2 channels
+    // Cost: 1 operation (0 additions, 0 multiplications, 1 negation)
+    // Search: the cheapest of 1 breakdown, with none left to try
+    // Check: equals the direct matrix on 4 unit inputs, in exact arithmetic
+    //   largest error on those in doubles: 0.0e+00
+    void transform(double *restrict x_re, double *restrict x_im)
+    {
+      const double t0 = -x_im[0];
+      const double t1 = x_re[0];
+      x_re[0] = x_re[1]; x_im[0] = x_im[1];  // channel 0
+      x_re[1] = t0; x_im[1] = t1;  // channel 1
+    }
+
+`x_re` and `x_im` hold the samples when the routine is called, and the channels when it returns. **Each array needs room for the samples or the requested channels, whichever are more.** The channels are side by side from position 0, and the positions after them are left as they were.
+
+- With `--real`, the routine still takes both arrays, and you needn't set `x_im` beforehand.
+- With `--fixed B`, both are arrays of `int32_t`. The samples still have to fit in B bits.
+
+The search, the operations, the report and the refusals are the same as without `--in-place`. If a channel needs a part of a sample that an earlier store changes, that part is copied after the arithmetic, as `t1` is above. A copy isn't counted as an operation, and in fixed point its width is B.
 
 ## Formulas
 
@@ -127,11 +151,12 @@ A transform's definition is always a candidate too. The [standard rules](src/sta
 | **The comparison.** No routine is written as C until it has equalled the direct matrix in every requested channel, for a 1 in each sample and an i in each complex one, and has given finite answers for those in doubles. | Reading the formula and the options, multiplying the formula out, running the routine's steps, and the reported error in doubles, which has no limit. |
 | **Widths.** For any samples in range, each temporary of a fixed-point routine fits the width on its line. No width is above 32, and each K that's printed fits in 32 bits. | That the compiled C does the arithmetic that the proof describes, which rests on the helper's text and the types in the heading. Also that K is the nearest whole number, that the widths are no larger than they should be, and the report's "values". |
 | **`--max-error`.** The error that's worked out for the chosen Q is at most E, and each smaller Q is refused or has an error above E. | Working out the error. So it's only tested that an output is never further from the direct matrix's answer than the report says. |
+| **In place.** When the printed copies and stores run in order, each channel gets the value that it would in separate arrays, and every position after the last channel is left as it was. | That a routine for real samples never reads `x_im` is checked on every run. The heading, that no copy is needless, and that the report and the refusals don't change are only tested. |
 
 The simplifier and the rules aren't proved right. Instead, every run checks the routine by that comparison, and checks each breakdown that a rule offers against its transform's definition.
 
 The routine and the direct matrix share the reading of the formula and the exact arithmetic, so the comparison can't see a slip in either. These tests judge them separately:
-- src/generate.tests makes up formulas, reads and runs the printed C, and compares it with a model of the language in floats. It also recounts the operations, and measures the reported error again. In fixed point, it tries the widths and the error on extreme samples.
+- src/generate.tests makes up formulas, reads and runs the printed C, and compares it with a model of the language in floats. It also recounts the operations, and measures the reported error again. In fixed point, it tries the widths and the error on extreme samples. It compares in-place routines with ordinary ones, as test/compiled.py does in compiled C.
 - src/exact.tests decides by cyclotomic polynomials which sums of roots are 0, 1 or -1.
 - test/printed.py recounts the operations and checks the temporaries in the built program's output, up to `F(256)`. test/compiled.py compiles the same routines, and compares their answers with a separately computed transform. Only that script needs a C compiler, and it's skipped if there's none.
 - test/fixed.py works out each K, width, error and refusal again by a plain model, up to `F(256)`. test/compiled.py checks that the compiled fixed-point routines give exactly that model's answers.

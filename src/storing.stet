@@ -19,8 +19,7 @@ pub fn stores_for(routine: Routine, placement: Placement) -> Stores {
     result.copies.is_empty() and result.outputs == routine.outputs
   }
 
-  // In place, the arrays end up with the routine's outputs, and what comes after those is as it
-  // was.
+  // In place, the arrays end up with the routine's outputs, and nothing after those changes.
   claim every item: Input {
     if placement == :in_place {
       last = result.contents(item, 2 * routine.outputs.size, routine.steps.size)
