@@ -138,24 +138,26 @@ A transform's definition is always a candidate too. The [standard rules](src/sta
 
 ## What you can rely on
 
-`stet prove --list-claims` lists the claims. Each is about a run that gets as far as printing a routine, so it's only tested that a valid formula isn't refused.
+The simplifier and the rules aren't proved right. Instead, **every run checks its routine** against the direct matrix, in exact arithmetic: in each requested channel, for a 1 in each sample and an i in each complex one. Those answers also have to be finite in doubles. It's proved that no routine is printed without passing this check. The check is made before constants are rounded to doubles or to fixed point, and the reported error in doubles has no limit. Every run also checks each breakdown that a rule offers against its transform's definition.
 
-| Proved | Where the proof stops, and tests take over |
-|-|-|
-| **Counts.** The report's additions, multiplications and negations each equal the number of lines in the function's body that show that operation, and its total is their sum. | The digits of a double, the function's heading, the fixed-point helper, the other lines of the report, and sending the text to standard output. |
-| **Temporaries.** Line n of the body assigns `tn`, and no other line does. A line only reads temporaries from the lines above it. | The order of the simplifier's steps is checked on every run, and proved from there to the text. |
-| **Unwanted work.** Removing it leaves each requested channel with exactly the same expression. The printed routine has no operation whose result is unused. | Reading `--channels`. |
-| **Zero and one.** A constant is taken for 0 or 1 just when its exact form is that number's. So are its real and imaginary parts, and the sums and products of those, which can also be -1. That includes products that are remembered. The simplifier never multiplies by one that's taken for 0, 1 or -1. | That the exact arithmetic is right and gives each number just one form, and the shortcut for a product with 1 or -1. |
-| **Permutations.** A matrix that's made only of permutations, by products, Kronecker products and breakdowns of the same kind, gives a routine with no operations. | That `perm`, `I` and `L` are read as permutations. Also those that are written with `matrix`, `blocks` or `diag`, or stand beside other factors. NOTES.md has a case in which the order of the channels changes the cost. |
-| **The search.** It builds at most `--tries` routines, and returns one of them with its breakdowns. None of the others has fewer operations, or as many with fewer multiplications. | Which breakdowns the rules offer, that the first of equal routines wins, and that "none left to try" is true. |
-| **The comparison.** No routine is written as C until it has equalled the direct matrix in every requested channel, for a 1 in each sample and an i in each complex one, and has given finite answers for those in doubles. | Reading the formula and the options, multiplying the formula out, running the routine's steps, and the reported error in doubles, which has no limit. |
-| **Widths.** For any samples in range, each temporary of a fixed-point routine fits the width on its line. No width is above 32, and each K that's printed fits in 32 bits. | That the compiled C does the arithmetic that the proof describes, which rests on the helper's text and the types in the heading. Also that K is the nearest whole number, that the widths are no larger than they should be, and the report's "values". |
-| **`--max-error`.** The error that's worked out for the chosen Q is at most E, and each smaller Q is refused or has an error above E. | Working out the error. So it's only tested that an output is never further from the direct matrix's answer than the report says. |
-| **In place.** When the printed copies and stores run in order, each channel gets the value that it would in separate arrays, and every position after the last channel is left as it was. | That a routine for real samples never reads `x_im` is checked on every run. The heading, that no copy is needless, and that the report and the refusals don't change are only tested. |
+These rules are proved, as far as each one says. `stet prove --list-claims` lists the claims behind them.
 
-The simplifier and the rules aren't proved right. Instead, every run checks the routine by that comparison, and checks each breakdown that a rule offers against its transform's definition.
+- **Counts.** The reported additions, multiplications and negations are exactly those in the function's body, and the total is their sum.
+- **Temporaries.** Each is assigned once, before it's used. Every run checks the order of the steps, and it's proved that the printed lines keep to it.
+- **Unwanted work.** Removing it doesn't change how any requested channel is computed, and no operation is left whose result is unused.
+- **Zero and one.** A constant counts as 0, 1 or -1 only by its exact form, never by rounding, and nothing is multiplied by one that does. Another constant can still round to `1.0`, or to a K of 0. It's only tested that every way of writing a number gives the same exact form.
+- **Permutations.** Products and Kronecker products of permutations take no operations, so long as any rule that breaks them down uses only those too. It's only tested that `perm`, `I` and `L` are read as permutations, and that one is free beside other factors or when it's written with `matrix`, `blocks` or `diag`. The order of the channels can still change the cost, as NOTES.md shows.
+- **The search.** It keeps to its limit on tries, and picks the cheapest routine that it built: the one with the fewest operations, and then the fewest multiplications. Which breakdowns it tries, and that the first of equal routines wins, are only tested.
+- **Widths.** For any samples in range, each temporary of a fixed-point routine fits the width on its line. No width or K needs more than 32 bits. It's only tested that K is the nearest whole number, and that no width is larger than it should be.
+- **`--max-error`.** No Q that fits and meets E is passed over for a larger one, going by the errors that fftgen works out. **The error bound itself is only tested,** with or without this option: that the chosen Q meets E, and that no output is further from the direct matrix's answer than the report says.
+- **In place.** Each channel gets the value that it would in separate arrays, and the positions after the last channel are left as they were. Every run checks that a routine for real samples never reads `x_im`. It's only tested that no copy is needless, and that the report and the refusals don't change.
 
-The routine and the direct matrix share the reading of the formula and the exact arithmetic, so the comparison can't see a slip in either. These tests judge them separately:
+All of these rules also rest on things that are only tested:
+- **Reading your request.** That's reading the formula, the rule files and the options, such as `--channels`, `--tries` and `--in-place`, and passing them on to the proved code. It's also only tested that a valid request isn't refused.
+- **The arithmetic.** That's the exact arithmetic, multiplying the formula out, and running the routine's steps for the check.
+- **The rest of the output.** That's the digits of a double, the function's heading, the fixed-point helper, every line of the report but the cost, and sending the text to standard output. It's also only tested that the printed routine is the one that the search picked, and that the compiled C does what the proofs describe.
+
+The routine and the direct matrix share the reading of the formula and the exact arithmetic, so the check can't see a slip in either. These tests judge them separately:
 - src/generate.tests makes up formulas, reads and runs the printed C, and compares it with a model of the language in floats. It also recounts the operations, and measures the reported error again. In fixed point, it tries the widths and the error on extreme samples. It compares in-place routines with ordinary ones, as test/compiled.py does in compiled C.
 - src/exact.tests decides by cyclotomic polynomials which sums of roots are 0, 1 or -1.
 - test/printed.py recounts the operations and checks the temporaries in the built program's output, up to `F(256)`. test/compiled.py compiles the same routines, and compares their answers with a separately computed transform. Only that script needs a C compiler, and it's skipped if there's none.
