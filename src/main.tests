@@ -17,6 +17,15 @@ fn with_tool(scene: fn()) {
   )
 }
 
+fn run_with_rules(arguments: Str, rules: Str) -> CommandResult {
+  var result = CommandResult {}
+  scenarios.run(main, autostart: false, files: [("a.rules", rules)], () => {
+    result = run_command("{arguments} -r a.rules")
+  })
+
+  result
+}
+
 test "a routine and its report" with scenarios {
   expected = """
     // F(4): 4 real samples to 2 channels
@@ -579,4 +588,34 @@ test "--in-place takes no value, and the help gives the room that it needs" with
       .lines()
       .any(line => line.contains("--in-place") and line.contains("room"))
   })
+}
+
+test "a lone CR ends a comment in a rule file" with scenarios {
+  expected = """
+    // A: 2 complex samples to 2 channels
+    // Cost: 6 operations (4 additions, 2 multiplications, 0 negations)
+    // Search: the cheapest of 1 breakdown, with none left to try
+    // Check: equals the direct matrix on 4 unit inputs, in exact arithmetic
+    //   largest error on those in doubles: 0.0e+00
+    void transform(const double *restrict x_re, const double *restrict x_im,
+                   double *restrict y_re, double *restrict y_im)
+    \{
+      const double t0 = 2.0 * x_re[1];
+      const double t1 = x_re[0] + t0;
+      const double t2 = 2.0 * x_im[1];
+      const double t3 = x_im[0] + t2;
+      const double t4 = x_re[0] - t0;
+      const double t5 = x_im[0] - t2;
+      y_re[0] = t1; y_im[0] = t3;  // channel 0
+      y_re[1] = t4; y_im[1] = t5;  // channel 1
+    }
+
+    """
+  expect run_with_rules("A", "transform A = F(2) # first stage\r * diag(1, 2)\r")
+    == CommandResult { stdout: expected }
+}
+
+test "a lone CR counts as a line, and so does CR LF" with scenarios {
+  expect run_with_rules("A", "# one\r\n# two\rtransform A = F(2)\n# four\r * Missing(2)\r")
+    == CommandResult { exit_code: 1, stderr: "fftgen: a.rules:5:4: Missing isn't defined\n" }
 }
