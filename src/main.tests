@@ -619,3 +619,32 @@ test "a lone CR counts as a line, and so does CR LF" with scenarios {
   expect run_with_rules("A", "# one\r\n# two\rtransform A = F(2)\n# four\r * Missing(2)\r")
     == CommandResult { exit_code: 1, stderr: "fftgen: a.rules:5:4: Missing isn't defined\n" }
 }
+
+table LineEnding | characters: Str {
+  lf             | "\n"
+  cr_lf          | "\r\n"
+  cr             | "\r"
+}
+
+// Each line is a number for `diag`, or else has nothing, or a mistake.
+table Line  | content: Str {
+  number    | "2,"
+  commented | "3, # 4,"
+  comment   | "# 5,"
+  blank     | " "
+  undefined | "Missing,"
+}
+
+fn diagonal_of(lines: [(Line, LineEnding)]) -> Text {
+  "diag(1, {lines.map(((line, ending)) => "{line.content}{ending.characters}").join("")})"
+}
+
+test "however their lines end, a formula and a rule file give what they do with LF" (
+  lines: [(Line, LineEnding); 4],
+) with scenarios {
+  given = diagonal_of(lines)
+  plain = diagonal_of(lines.map(((line, _)) => (line, LineEnding.lf)))
+  expect run_with_rules("A", "transform A = {given}")
+    == run_with_rules("A", "transform A = {plain}")
+  expect run_with_rules("'{given}'", "") == run_with_rules("'{plain}'", "")
+}
