@@ -123,7 +123,8 @@ fn listing(report: [Text], code: [Text]) -> Text {
 fn describe_problem(formula: Str, problem: Problem) -> Text {
   // Without its comments and line breaks, a formula has nothing that could end or extend a C
   // comment.
-  one_line = formula.lines().flat_map(line => line.cut('#').0.words().list()).join(" ")
+  plain = parser.with_lf_endings(formula)
+  one_line = plain.lines().flat_map(line => line.cut('#').0.words().list()).join(" ")
   kind = problem.samples.name
   samples = problem.formula.columns.with_noun("{kind} sample", "{kind} samples")
   "{one_line}: {samples} to {problem.channels.size.with_noun("channel", "channels")}"

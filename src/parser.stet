@@ -12,7 +12,8 @@ const keywords: List<Text> = ["transform", "rule", "for", "in", "let", "if"]
 
 // `source` names the text in messages.
 pub fn parse_formula(source: Str, text: Str) -> Expression {
-  var parser = Parser(source, text)
+  plain = with_lf_endings(text)
+  var parser = Parser(source, plain)
   formula = parser.expression()
   if not parser.is_at_end() {
     fail parser.expected("an operator or the end of the formula")
@@ -22,7 +23,8 @@ pub fn parse_formula(source: Str, text: Str) -> Expression {
 }
 
 pub fn parse_declarations(source: Str, text: Str) -> Declarations {
-  var parser = Parser(source, text), declarations = Declarations {}
+  plain = with_lf_endings(text)
+  var parser = Parser(source, plain), declarations = Declarations {}
   while not parser.is_at_end() {
     if parser.eat_keyword("transform") {
       declarations.definitions.push(parser.definition())
@@ -35,6 +37,9 @@ pub fn parse_declarations(source: Str, text: Str) -> Declarations {
 
   declarations
 }
+
+// A line ends in LF, CR LF or a lone CR, but std's scanner and `lines` don't know the last.
+pub fn with_lf_endings(text: Str) -> Text { text.replace("\r\n", "\n").replace("\r", "\n") }
 
 type Parser { source: Str, input: scan.Scanner, lines: scan.LineIndex }
 
