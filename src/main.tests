@@ -648,3 +648,71 @@ test "however their lines end, a formula and a rule file give what they do with 
     == run_with_rules("A", "transform A = {plain}")
   expect run_with_rules("'{given}'", "") == run_with_rules("'{plain}'", "")
 }
+
+const quarter_turn = "transform R(z) = diag(1, z)\nrule quarter: R(i) => diag(1, w(4, 3))\n"
+
+test "a rule for R(i) isn't applied to R(2)" with scenarios {
+  expected = """
+    // R(2): 2 complex samples to 2 channels
+    // Cost: 2 operations (0 additions, 2 multiplications, 0 negations)
+    // Search: the cheapest of 1 breakdown, with none left to try
+    // Check: equals the direct matrix on 4 unit inputs, in exact arithmetic
+    //   largest error on those in doubles: 0.0e+00
+    void transform(const double *restrict x_re, const double *restrict x_im,
+                   double *restrict y_re, double *restrict y_im)
+    \{
+      const double t0 = 2.0 * x_re[1];
+      const double t1 = 2.0 * x_im[1];
+      y_re[0] = x_re[0]; y_im[0] = x_im[0];  // channel 0
+      y_re[1] = t0; y_im[1] = t1;  // channel 1
+    }
+
+    """
+  expect run_with_rules("R(2)", quarter_turn) == CommandResult { stdout: expected }
+}
+
+test "a rule for R(i) is applied to R(i)" with scenarios {
+  expected = """
+    // diag(R(i), R(3)): 4 complex samples to 4 channels
+    // Cost: 3 operations (0 additions, 2 multiplications, 1 negation)
+    // Search: the cheapest of 2 breakdowns, with none left to try
+    //   R(-w(4, 1)) by quarter
+    // Check: equals the direct matrix on 8 unit inputs, in exact arithmetic
+    //   largest error on those in doubles: 0.0e+00
+    void transform(const double *restrict x_re, const double *restrict x_im,
+                   double *restrict y_re, double *restrict y_im)
+    \{
+      const double t0 = -x_im[1];
+      const double t1 = 3.0 * x_re[3];
+      const double t2 = 3.0 * x_im[3];
+      y_re[0] = x_re[0]; y_im[0] = x_im[0];  // channel 0
+      y_re[1] = t0; y_im[1] = x_re[1];  // channel 1
+      y_re[2] = x_re[2]; y_im[2] = x_im[2];  // channel 2
+      y_re[3] = t1; y_im[3] = t2;  // channel 3
+    }
+
+    """
+  expect run_with_rules("'diag(R(i), R(3))'", quarter_turn) == CommandResult { stdout: expected }
+}
+
+test "a pattern i is a name where the definition's parameter is i" with scenarios {
+  expected = """
+    // S(2): 2 complex samples to 2 channels
+    // Cost: 2 operations (0 additions, 2 multiplications, 0 negations)
+    // Search: the cheapest of 2 breakdowns, with none left to try
+    //   S(2) by same
+    // Check: equals the direct matrix on 4 unit inputs, in exact arithmetic
+    //   largest error on those in doubles: 0.0e+00
+    void transform(const double *restrict x_re, const double *restrict x_im,
+                   double *restrict y_re, double *restrict y_im)
+    \{
+      const double t0 = 2.0 * x_re[1];
+      const double t1 = 2.0 * x_im[1];
+      y_re[0] = x_re[0]; y_im[0] = x_im[0];  // channel 0
+      y_re[1] = t0; y_im[1] = t1;  // channel 1
+    }
+
+    """
+  expect run_with_rules("S(2)", "transform S(i) = diag(1, i)\nrule same: S(i) => diag(1, i)\n")
+    == CommandResult { stdout: expected }
+}
