@@ -104,6 +104,27 @@ test "a name that's repeated in the patterns has to match twice" {
     == ["L(4, 4): whole; its definition", "L(4, 2): its definition"]
 }
 
+test "a rule applies just where its patterns say, whatever the parameters are named" {
+  names = each(["x", "y"], ["i", "y"], ["x", "i"])
+  spellings = [("i", "i"), ("w(4, 3)", "i"), ("w(4, 1)", "-i"), ("2", "2")]
+  (first, second) = (each(0..spellings.size), each(0..spellings.size))
+  patterns = [spellings[first], spellings[second]]
+  rules = """
+    transform A({names[0]}, {names[1]}) = I(1)
+    rule r: A({patterns[0].0}, {patterns[1].0}) => I(1)
+    """
+  for x in ["i", "-i", "2"] {
+    for y in ["i", "-i", "2"] {
+      applies = [0, 1].all(at => {
+        (spelling, meaning) = patterns[at]
+        spelling == names[at] or meaning == [x, y][at]
+      })
+
+      expect breakdowns("A({x}, {y})", rules)[0].contains(": r;") == applies
+    }
+  }
+}
+
 test "rules that go in circles or grow still end" {
   rules = """
     transform A(n) = I(n)
