@@ -25,6 +25,7 @@ Rules 1 to 7 hold for fixed-point routines too, with the exact comparison made b
 - Inside its own breakdown, a transform is only broken down again if it's smaller. Otherwise its definition is used, so rules can't loop. That doesn't limit its other uses in the formula.
 - Within one routine, every use of a transform such as `F(4)` is broken down in the same way, unless the rule above leaves them different choices. Then the report can list it more than once.
 - A wrong rule stops the run, even if the search wouldn't have chosen it. A rule that applies to nothing in the formula only has its names checked.
+- Whether a pattern `i` is the constant goes by its own parameter alone. So with `transform S(i, z)`, the patterns `S(i, i)` match any first argument, and the constant as the second.
 - A definition can only use transforms that are defined before it, and no transform can be defined twice, though rules can share a name. A transform's arguments are numbers.
 - Without `--fixed`, constants are printed as the nearest double, so one that's very near 1 appears as a multiplication by `1.0`. One that would be printed as zero or infinity is refused.
 - If the cheapest routine gives infinity or NaN for a unit input, it's refused, and no dearer one is printed in its place.

@@ -132,6 +132,8 @@ A rule file defines transforms, and says how they can be broken down. A rule off
 
     rule by_hand: F(4) => kron(F(2), I(2)) * diag(1, 1, 1, -i) * kron(I(2), F(2)) * L(4, 2)
 
+In a rule's patterns, a new name such as `n` matches any argument, and anything else has to equal its argument. The pattern `i` means the constant, unless the transform's definition names that parameter `i`.
+
 A transform's definition is always a candidate too. The [standard rules](src/standard/breakdowns.rules) are written in the same language, and include split radix, prime factors, Cooley-Tukey, and Rader's rule for primes from 13 to 43. There's also an example of a filter bank:
 
     tmp/fftgen 'Bank(16, 4)' --rules examples/filter_bank.rules --real --channels 2..5 --name bank

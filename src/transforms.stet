@@ -91,13 +91,16 @@ fn Evaluator.apply_rules(edit self, call: Call, defined: Matrix) -> List<Breakdo
   breakdowns
 }
 
-// A new name matches any argument. Any other pattern has to equal its argument.
+// A new name matches any argument. Any other pattern has to equal its argument. The pattern `i` is
+// the constant, unless the definition names that parameter `i`.
 fn Evaluator.match_patterns(edit self, rule: Rule, call: Call) -> Scope? {
   if rule.transform != call.name { return none }
 
   var scope = Scope()
   for at, pattern in rule.patterns {
-    if pattern.kind is :name(name) and not scope.any(binding => binding.name == name) {
+    if pattern.kind is :name("i") and @library.definitions[call.name].parameters[at] != "i" {
+      if call.arguments[at] != exact.imaginary_unit() { return none }
+    } else if pattern.kind is :name(name) and not scope.any(binding => binding.name == name) {
       scope = bind(scope, name, :number(call.arguments[at]))
     } else if located(pattern.at, () => @evaluate(pattern, scope).as_number())
         != call.arguments[at] {
