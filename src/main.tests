@@ -716,3 +716,74 @@ test "a pattern i is a name where the definition's parameter is i" with scenario
   expect run_with_rules("S(2)", "transform S(i) = diag(1, i)\nrule same: S(i) => diag(1, i)\n")
     == CommandResult { stdout: expected }
 }
+
+test "a formula can be divided by the square root of a large number" with scenarios {
+  expected = """
+    // F(4)/sqrt(65535): 4 complex samples to 4 channels
+    // Cost: 24 operations (16 additions, 8 multiplications, 0 negations)
+    // Search: the cheapest of 4 breakdowns, with none left to try
+    //   F(4) by split_radix
+    // Check: equals the direct matrix on 8 unit inputs, in exact arithmetic
+    //   largest error on those in doubles: 0.0e+00
+    void transform(const double *restrict x_re, const double *restrict x_im,
+                   double *restrict y_re, double *restrict y_im)
+    \{
+      const double t0 = x_re[0] + x_re[2];
+      const double t1 = x_im[0] + x_im[2];
+      const double t2 = x_re[0] - x_re[2];
+      const double t3 = x_im[0] - x_im[2];
+      const double t4 = x_re[1] + x_re[3];
+      const double t5 = x_im[1] + x_im[3];
+      const double t6 = x_im[3] - x_im[1];
+      const double t7 = x_re[3] - x_re[1];
+      const double t8 = t0 + t4;
+      const double t9 = t1 + t5;
+      const double t10 = t0 - t4;
+      const double t11 = t1 - t5;
+      const double t12 = t2 - t6;
+      const double t13 = t3 + t7;
+      const double t14 = t2 + t6;
+      const double t15 = t3 - t7;
+      const double t16 = 0.0039062798026634525 * t8;
+      const double t17 = 0.0039062798026634525 * t9;
+      const double t18 = 0.0039062798026634525 * t12;
+      const double t19 = 0.0039062798026634525 * t13;
+      const double t20 = 0.0039062798026634525 * t10;
+      const double t21 = 0.0039062798026634525 * t11;
+      const double t22 = 0.0039062798026634525 * t14;
+      const double t23 = 0.0039062798026634525 * t15;
+      y_re[0] = t16; y_im[0] = t17;  // channel 0
+      y_re[1] = t18; y_im[1] = t19;  // channel 1
+      y_re[2] = t20; y_im[2] = t21;  // channel 2
+      y_re[3] = t22; y_im[3] = t23;  // channel 3
+    }
+
+    """
+  with_tool(() => {
+    expect run_command("F(4)/sqrt(65535)") == CommandResult { stdout: expected }
+  })
+}
+
+test "the square root of a large prime can be raised to -1" with scenarios {
+  expected = """
+    // F(2)*sqrt(100003)^-1: 2 real samples to 2 channels
+    // Cost: 4 operations (2 additions, 2 multiplications, 0 negations)
+    // Search: the cheapest of 1 breakdown, with none left to try
+    // Check: equals the direct matrix on 2 unit inputs, in exact arithmetic
+    //   largest error on those in doubles: 0.0e+00
+    void transform(const double *restrict x_re,
+                   double *restrict y_re, double *restrict y_im)
+    \{
+      const double t0 = x_re[0] + x_re[1];
+      const double t1 = x_re[0] - x_re[1];
+      const double t2 = 0.003162230227070719 * t0;
+      const double t3 = 0.003162230227070719 * t1;
+      y_re[0] = t2; y_im[0] = 0.0;  // channel 0
+      y_re[1] = t3; y_im[1] = 0.0;  // channel 1
+    }
+
+    """
+  with_tool(() => {
+    expect run_command("F(2)*sqrt(100003)^-1 --real") == CommandResult { stdout: expected }
+  })
+}
