@@ -1,4 +1,5 @@
 import math { tau }
+import tasks
 import ./polynomials { Polynomial, cyclotomic, divides }
 
 type SmallOrder = Int where 1 <= it <= 10
@@ -93,6 +94,35 @@ test "so is the root of a small number times any square that fits" (seed: u16) {
   number = side * side * small
   expect square_root(number).power(2) == whole(number)
   expect is_near(square_root(number), F64(number).sqrt(), 0.0)
+}
+
+type Radicand = Int where 1 <= it <= 5000
+
+test "the inverse of any multiple of a square root is right, and takes little memory" (
+  number: Radicand,
+  numerator: i8,
+  denominator: SmallOrder,
+  is_imaginary: Bool,
+) {
+  if numerator == 0 { return }
+  ratio = fraction(Integer.from_int(numerator), Integer.from_int(denominator))
+  factor = if is_imaginary { ratio.times(imaginary_unit()) } else { ratio }
+  divisor = factor.times(square_root(number))
+  inverses = tasks.isolated(limits: tasks.Limits { memory: 16 << 20 }, () => [
+    divisor.inverse(),
+    divisor.power(-1),
+  ])
+
+  // 1 / (f√n) is √n / fn.
+  for inverse in inverses {
+    expect inverse?.times(factor).times(whole(number)) == square_root(number)
+  }
+}
+
+test "a sum that's nearly a multiple of a square root has its own inverse" {
+  root_of_number = square_root(each(2, 3, 5, 6, 7, 15))
+  number = root_of_number.plus(root(root_of_number.order, each(0..3)))
+  expect number.inverse()?.times(number) == one
 }
 
 expect root(1 << 30, 1).times(root(3, 1)) fails OrderTooLarge {}
