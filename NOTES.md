@@ -31,6 +31,7 @@ Rules 1 to 7 hold for fixed-point routines too, with the exact comparison made b
 - If the cheapest routine gives infinity or NaN for a unit input, it's refused, and no dearer one is printed in its place.
 - Sizes, the ends of ranges, exponents and the orders of roots of unity have to fit in 32 signed bits, and expressions can nest 1,000 deep.
 - A rule file is UTF-8, with or without a byte-order mark. In a rule file or a formula, a line ends in LF, CR LF or a lone CR.
+- `A / c` is `(1 / c) * A`, so `F(5) / sqrt(7)` gives the routine for `sqrt(7) / 7 * F(5)`. Scaling the samples, as in `F(5) * (sqrt(7) / 7)`, can cost more or less.
 - A formula that starts with a minus sign has to come after `--`.
 - A formula that's refused in doubles is refused with `--fixed` too, with the same message. That includes a constant that's too small for a double, though its K would be 0.
 - Of the numbers that need more than 32 bits, the first is the one on the earliest line, and a line's K comes before its temporary.

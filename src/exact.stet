@@ -131,6 +131,7 @@ pub fn Exact.times(self, other: Exact) -> Exact {
 // multiplies the top and the bottom of 1 / self by them until the bottom is.
 pub fn Exact.inverse(self) -> Exact? {
   if @is_zero() { return none }
+  if @square_of_square_root() is some(square) { return @times(try square.inverse()) }
 
   var top = whole(1), bottom = self, multiplier = @order - 1
   loop {
@@ -146,6 +147,28 @@ pub fn Exact.inverse(self) -> Exact? {
 
     multiplier -= 1
   }
+}
+
+// Returns the square of a rational multiple of √n or i√n, and none for a rational number or any
+// other. √n has up to n terms, so multiplying it by itself or by a conjugate could take n² steps.
+fn Exact.square_of_square_root(self) -> Exact? {
+  // Such a number has an order of n or 4n, and each odd prime p of n multiplies its terms by
+  // (p + 1) / 2. Counting them first keeps this cheap for a short sum of a large order.
+  var fewest_terms = 1
+  for factor in integers.prime_powers(@order) { fewest_terms *= (factor.prime + 1) / 2 }
+  if @order == 1 or @terms.size < fewest_terms { return none }
+
+  radicand = if @order % 4 == 0 { @order / 4 } else { @order }
+  is_real = @galois_conjugate(-1) == self
+  root_of_radicand = square_root(radicand)
+  candidate = if is_real { root_of_radicand } else { root_of_radicand.times(imaginary_unit()) }
+  ratio = fraction(
+    @terms[0].weight.mul(candidate.denominator),
+    candidate.terms[0].weight.mul(@denominator),
+  )
+  if candidate.times(ratio) != self { return none }
+
+  ratio.times(ratio).times(whole(if is_real { radicand } else { -radicand }))
 }
 
 // Returns none for a negative power of zero.
