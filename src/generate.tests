@@ -20,6 +20,13 @@ fn source_for(
   source_file(request, library)
 }
 
+fn source_with_rules(formula: Str, rules: Str, max_tries: Tries = 4) -> Text {
+  var library = Library()
+  library.add("r", rules)
+  library.add_standard_rules()
+  source_file(Request { formula, channels: none, samples: :complex, max_tries, name: "f" }, library)
+}
+
 // Runs the code with `unit` in one sample, and zero in the others.
 fn run_on(source: Str, unit: Number, sample: Int, count: Int, samples: Samples) -> Run {
   var variables = Variables()
@@ -284,4 +291,48 @@ test "a permutation that's written as entries doesn't turn a later subtraction r
   swap = "matrix([[0, 1], [1, 0]])"
   formula = "diag(1 - i, -1) * {swap} * {swap} * matrix([[2], [i - 1]])"
   expect reported_counts(source_for(formula)) == [4, 2, 2, 0]
+}
+
+// Right rules for A(c, z), which is diag(c, 1, z, 1). All but the first bring a cube root to z.
+table Route | rule: Str {
+  plain     | "=> diag(c, 1, z, 1)"
+  stages    | "=> diag(c, perm(0, 2, 1) * F(3) * F(3) / 3 * diag(1, z, 1))"
+  factors   | "=> diag(c, 1, diag(w(3, -1), 1) * F(2) * F(2) / 2 * diag(w(3, 1), 1) * diag(z, 1))"
+  constant  | "=> diag(c, 1, z * w(3, 1) * w(3, -1), 1)"
+  clause    | "let turned = z * w(3, 1) => diag(c, 1, turned * w(3, -1), 1)"
+  nested    | "=> diag(c, 1, Turned(z) * w(3, -1), 1)"
+}
+
+fn rules_for(routes: [Route]) -> Text {
+  "transform A(c, z) = diag(c, 1, z, 1)\ntransform Turned(z) = diag(z * w(3, 1))\n"
+    + routes.map(route => "rule {route.name}: A(c, z) {route.rule}\n").join("")
+}
+
+test "no right rule gets a formula refused, and any that's passed over is named" (
+  routes: [Route; 2],
+  has_cube_root: Bool,
+  has_one_try: Bool,
+) {
+  (phase, is_near_limit) = each(("w(8, 1)", false), ("w(2^30, 1)", true))
+  c = if has_cube_root { "w(3, 1)" } else { "1" }
+  formula = each(
+    "A({c}, {phase})",
+    "A({c}, 1) * diag(1, 1, {phase}, 1)",
+    "diag(1, 1, {phase}, 1) * A({c}, 1)",
+  )
+  source = source_with_rules(formula, rules_for(routes), if has_one_try { 1 } else { 9 })
+  expect source.contains("equals the direct matrix on 8 unit inputs")
+
+  passed_over = source.lines().filter(line => line.contains("passed over for"))
+  expect is_near_limit or passed_over.is_empty()
+  expect passed_over.is_empty() or not source.contains("none left to try")
+  for line in passed_over {
+    expect line.contains("for A(")
+    expect routes.any(route => route != :plain and line.ends_with("rule {route.name}"))
+  }
+
+  // With the phase as its argument, A can't take any of those routes.
+  if is_near_limit and not formula.contains("diag") {
+    expect routes.all(route => route == :plain or source.contains("): rule {route.name}\n"))
+  }
 }
