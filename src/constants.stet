@@ -3,6 +3,7 @@
 // The search meets the same few constants in every routine that it tries, so this lets it work on
 // small ids. Two ids are equal only if their exact values are.
 import ./exact { Exact }
+import ./integers { Positive }
 import ./rounding
 
 // The id of a real number that isn't negative.
@@ -164,6 +165,8 @@ pub fn Constants.parts(self, id: Complex) -> (Real, Real) {
 }
 
 pub fn Constants.complex_value(self, id: Complex) -> Exact { @complexes[Int(id)].value }
+
+pub fn Constants.order_of(self, id: Complex) -> Positive { @complexes[Int(id)].value.order }
 
 pub fn Constants.real_value(self, real: Real) -> Exact {
   real.signed(@magnitudes[Int(real.magnitude)].value)

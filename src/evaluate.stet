@@ -46,8 +46,12 @@ fn located<T>(at: Location, work: fn() -> T fails Mistake | Misuse | OrderTooLar
   work() catch failure {
     match failure {
       Mistake(mistake) => fail mistake
-      Misuse(cause) => fail at.mistake(cause.message)
-      OrderTooLarge(cause) => fail at.mistake("{cause}")
+      Misuse(cause) => fail Mistake {
+        at,
+        message: cause.message,
+        is_beyond_limit: cause.is_beyond_limit,
+      }
+      OrderTooLarge(cause) => fail Mistake { at, message: "{cause}", is_beyond_limit: true }
     }
   }
 }
@@ -111,5 +115,7 @@ fn Evaluator.call(edit self, name: Str, arguments: [Value]) -> Value {
   definition = shared.definitions.get(name) else fail misuse("{name} isn't defined")
   builtins.check_arity(name, definition.parameters.size, arguments.size)
   call = Call { name, arguments: arguments.map(argument => argument.as_number()) }
-  :matrix(@transform(call, definition) catch mistake { fail misuse("in {call}: {mistake}") })
+  :matrix(@transform(call, definition) catch mistake {
+    fail Misuse { message: "in {call}: {mistake}", is_beyond_limit: mistake.is_beyond_limit }
+  })
 }

@@ -1,7 +1,7 @@
 // The whole job, from a formula's text to a checked routine and its report.
 import printf
 import ./accuracy { Reference }
-import ./builder { Builder, Samples }
+import ./builder { Samples }
 import ./c_code { FunctionName }
 import ./channels
 import ./check { Agreement }
@@ -11,6 +11,7 @@ import ./expand { Problem }
 import ./fixed_point { Conversion, Goal }
 import ./library { Library }
 import ./parser
+import ./passing_over { Checked }
 import ./precision { Precision }
 import ./routine { Counts, Routine }
 import ./search { Outcome, Tries }
@@ -72,16 +73,15 @@ pub fn source_file(request: Request, take library: Library) -> Text {
     samples: request.samples,
   }
 
-  var builder = Builder(evaluator.constants)
-  outcome = search.cheapest(problem, request.max_tries, edit builder)
-  agreement = check.compare(outcome.routine, problem, builder.constants)
-  conversion = in_fixed_point(request.fixed, outcome.routine, problem, builder.constants)
+  Checked { searched, outcome, constants, agreement } =
+    passing_over.checked_routine(problem, request.max_tries, evaluator.constants)
+  conversion = in_fixed_point(request.fixed, outcome.routine, problem, constants)
 
   var report: List<Text> = [
     describe_problem(request.formula, problem),
     describe_cost(outcome.routine.counts()),
   ]
-  report.append(describe_search(outcome, problem))
+  report.append(describe_search(outcome, searched))
   report.push(describe_check(agreement))
   if conversion is some(fixed) {
     report.append(describe_fixed_point(fixed))
@@ -91,7 +91,7 @@ pub fn source_file(request: Request, take library: Library) -> Text {
 
   scaling = conversion?.scaling
   code = c_code.function(
-    request.name, outcome.routine, problem.channels, problem.samples, builder.constants, scaling,
+    request.name, outcome.routine, problem.channels, problem.samples, constants, scaling,
     request.placement,
   )
   listing(report, c_code.preamble(request.name, outcome.routine, scaling) + code)
@@ -155,18 +155,29 @@ fn describe_cost(counts: Counts) -> Text {
 }
 
 fn describe_search(outcome: Outcome, problem: Problem) -> List<Text> {
-  ending = if outcome.is_exhaustive { "with none left to try" } else { "stopped by --tries" }
+  passed_over = problem.transforms.flat_map(transform => {
+    transform.passed_over.map(rule => "  passed over for {transform.label}: rule {rule}")
+  })
+
+  ending = if not outcome.is_exhaustive {
+    "stopped by --tries"
+  } else if passed_over.is_empty() {
+    "with none left to try"
+  } else {
+    "with some passed over"
+  }
+
   var lines: List<Text> = [
     "Search: the cheapest of {outcome.tried.size.with_noun("breakdown", "breakdowns")}, {ending}",
   ]
   for id in search.used_transforms(problem, outcome.plan) {
     transform = problem.transforms[id]
-    if transform.breakdowns.size > 1 {
+    if transform.breakdowns.size + transform.passed_over.size > 1 {
       lines.push("  {transform.label} by {transform.breakdowns[outcome.plan[id]].label}")
     }
   }
 
-  lines
+  lines + passed_over
 }
 
 fn describe_check(agreement: Agreement) -> Text {

@@ -296,7 +296,7 @@ test "a permutation that's written as entries doesn't turn a later subtraction r
 // Right rules for A(c, z), which is diag(c, 1, z, 1). All but the first bring a cube root to z.
 table Route | rule: Str {
   plain     | "=> diag(c, 1, z, 1)"
-  stages    | "=> diag(c, perm(0, 2, 1) * F(3) * F(3) / 3 * diag(1, z, 1))"
+  stages    | "=> diag(c, perm(0, 2, 1) * F(3) / 3 * (F(3) * diag(1, z, 1)))"
   factors   | "=> diag(c, 1, diag(w(3, -1), 1) * F(2) * F(2) / 2 * diag(w(3, 1), 1) * diag(z, 1))"
   constant  | "=> diag(c, 1, z * w(3, 1) * w(3, -1), 1)"
   clause    | "let turned = z * w(3, 1) => diag(c, 1, turned * w(3, -1), 1)"
@@ -335,4 +335,22 @@ test "no right rule gets a formula refused, and any that's passed over is named"
   if is_near_limit and not formula.contains("diag") {
     expect routes.all(route => route == :plain or source.contains("): rule {route.name}\n"))
   }
+}
+
+test "only the breakdown that's in the way is passed over" {
+  mixer = "F(13) * diag([w(2^27, j) for j in 0..12])"
+  source = source_for(each("diag({mixer}, F(17))", "diag(F(17), {mixer})"))
+  expect source.contains("//   F(17) by rader\n")
+  expect source.lines().filter(line => line.contains("passed over for"))
+    == ["//   passed over for F(13): rule rader"]
+}
+
+test "a breakdown inside another is passed over alone" {
+  source = source_for("F(26) * diag([w(2^27, j) for j in 0..25])")
+  expect source.contains("//   F(26) by prime_factor, k = 2\n//   F(13) by symmetry\n")
+  expect source.count("passed over for") == 1
+}
+
+test "a breakdown isn't passed over if the work that's in the way is for other channels" {
+  expect not source_for("F(13) * diag([w(2^27, j) for j in 0..12])", channels: "0").contains("over")
 }

@@ -24,7 +24,11 @@ pub data Breakdown { label: Text, matrix: Matrix }
 
 // A named matrix with its arguments filled in, such as F(8). Its last breakdown is its definition.
 // Breakdowns only use transforms that come earlier in the list, so there are no cycles.
-pub data Transform { label: Text, breakdowns: List<Breakdown> } where breakdowns.size > 0
+pub data Transform {
+  label: Text,
+  breakdowns: List<Breakdown>,
+  passed_over: List<Text> = [],  // the labels of other breakdowns, which ran into a limit
+} where breakdowns.size > 0
 
 pub fn Transform.definition(self) -> read Matrix { @breakdowns[@breakdowns.size - 1].matrix }
 

@@ -3,8 +3,8 @@ import ./exact { Exact }
 
 pub data Location { source: Text, line: Int, column: Int }
 
-// Something wrong in what the user wrote.
-pub data Mistake { at: Location, message: Text }
+// Something wrong in what the user wrote, or else just beyond the limit on the orders of roots.
+pub data Mistake { at: Location, message: Text, is_beyond_limit: Bool = false }
 
 pub Mistake is Shown {
   fn text(self) -> Text { "{@at.source}:{@at.line}:{@at.column}: {@message}" }

@@ -62,9 +62,8 @@ fn Evaluator.work_out(edit self, call: Call, definition: Definition) -> Known {
 // Adds a transform with all of its breakdowns, and returns a matrix that refers to it.
 fn Evaluator.break_down(edit self, call: Call, use: Use, defined: Matrix) -> Matrix {
   @in_progress.push(use)
-  var breakdowns = @apply_rules(call, defined)
+  found = @apply_rules(call, defined)
   _ = @in_progress.pop()
-  breakdowns.push(Breakdown { label: "its definition", matrix: defined })
 
   reference = Matrix {
     rows: defined.rows,
@@ -72,23 +71,46 @@ fn Evaluator.break_down(edit self, call: Call, use: Use, defined: Matrix) -> Mat
     form: :transform(@transforms.size),
   }
 
-  @transforms.push(Transform { label: "{call}", breakdowns })
+  @transforms.push(found)
   reference
 }
 
-fn Evaluator.apply_rules(edit self, call: Call, defined: Matrix) -> List<Breakdown> {
+fn Evaluator.apply_rules(edit self, call: Call, defined: Matrix) -> Transform {
   shared = copy @library
-  var breakdowns = List<Breakdown>()
+  var breakdowns = List<Breakdown>(), passed_over = List<Text>()
   for rule in shared.rules {
     matched = @match_patterns(rule, call) else continue
-    for scope in @scopes(rule.clauses, matched) {
-      breakdown = Breakdown { label: label(rule, scope), matrix: @matrix(rule.body, scope) }
-      located(rule.at, () => @check_breakdown(breakdown, defined))
-      breakdowns.push(breakdown)
+    scopes = @within_limit((edit evaluator) => evaluator.scopes(rule.clauses, matched)) else {
+      passed_over.push(rule.name)
+      continue
+    }
+
+    for scope in scopes {
+      built = @within_limit((edit evaluator) => {
+        Breakdown { label: label(rule, scope), matrix: evaluator.matrix(rule.body, scope) }
+      })
+
+      if built is some(breakdown) and located(rule.at, () => @check_breakdown(breakdown, defined)) {
+        breakdowns.push(breakdown)
+      } else {
+        passed_over.push(label(rule, scope))
+      }
     }
   }
 
-  breakdowns
+  breakdowns.push(Breakdown { label: "its definition", matrix: defined })
+  Transform { label: "{call}", breakdowns, passed_over }
+}
+
+// Returns none if `work` goes beyond the limit on orders, and forgets the calls that it was in.
+fn Evaluator.within_limit<T>(edit self, work: fn(edit Evaluator) -> T fails Mistake) -> T? {
+  (in_progress, verdicts) = (copy @in_progress, copy @verdicts)
+  work(edit self) catch mistake {
+    if not mistake.is_beyond_limit { fail mistake }
+    @in_progress = in_progress
+    @verdicts = verdicts
+    none
+  }
 }
 
 // A new name matches any argument. Any other pattern has to equal its argument. The pattern `i` is
@@ -123,19 +145,27 @@ fn label(rule: Rule, scope: Scope) -> Text {
   text
 }
 
-// Checking here names the rule that's at fault, even if the search would never have chosen it.
-fn Evaluator.check_breakdown(self, breakdown: Breakdown, defined: Matrix) {
+// Fails if the breakdown is wrong, and returns false if it can't be multiplied out within the limit
+// on orders. Checking here names the rule that's at fault, even if the search would never have
+// chosen it.
+fn Evaluator.check_breakdown(self, breakdown: Breakdown, defined: Matrix) -> Bool {
   (found_shape, shape) = (breakdown.matrix.shape(), defined.shape())
   if found_shape != shape {
     fail misuse("rule {breakdown.label} is wrong: its matrix is {found_shape} and not {shape}")
   }
 
-  found = direct.multiply_out(breakdown.matrix, @transforms, @constants)
-  for row, entries in direct.multiply_out(defined, @transforms, @constants) {
+  rows = direct.multiply_out(defined, @transforms, @constants)
+  found = direct.multiply_out(breakdown.matrix, @transforms, @constants) catch OrderTooLarge(_) {
+    return false
+  }
+
+  for row, entries in rows {
     for column, expected in entries {
       if found[row][column] == expected { continue }
       difference = "row {row}, column {column} is {found[row][column]} and not {expected}"
       fail misuse("rule {breakdown.label} is wrong: {difference}")
     }
   }
+
+  true
 }
