@@ -6,7 +6,7 @@ import ./constants { Constants }
 import ./direct
 import ./exact { Exact }
 import ./expand { Problem }
-import ./routine { Input, Operand, Part, Routine }
+import ./routine { Input, Operand, Part, Routine, Step }
 
 const i = exact.imaginary_unit()
 
@@ -35,7 +35,29 @@ fn describe(input: Input) -> Text {
   "sample {input.sample} is {unit}"
 }
 
-pub fn compare(routine: Routine, problem: Problem, constants: Constants) -> Agreement {
+// Work is counted in terms of exact numbers, and not in seconds, so it's the same on any machine.
+// A check gives up once it's over both `terms` in all and `terms_per_step` on average.
+pub data WorkLimit { terms: Size, terms_per_step: Size }
+
+pub data TooMuchWork {}
+
+// The work that's been done, on all the unit inputs so far.
+data Meter { limit: WorkLimit?, terms: Int = 0, steps: Int = 0 }
+
+fn Meter.charge(edit self, terms: Int) {
+  @terms += terms
+  @steps += 1
+  if @limit is some(limit) and @terms > max(limit.terms, limit.terms_per_step * @steps) {
+    fail TooMuchWork {}
+  }
+}
+
+pub fn compare(
+  routine: Routine,
+  problem: Problem,
+  constants: Constants,
+  limit: WorkLimit? = none,
+) -> Agreement {
   require routine.outputs.size == problem.channels.size
 
   // Every requested channel is right for a 1 in each sample, and an i in each complex one.
@@ -43,8 +65,12 @@ pub fn compare(routine: Routine, problem: Problem, constants: Constants) -> Agre
     rows = direct.multiply_out(problem.formula, problem.transforms, constants)
     every input: Input {
       if is_input_of(problem, input) {
-        responses(routine, input, constants) returns found
-          and every at, channel in problem.channels { is_right(found, at, rows, channel, input) }
+        any meter: Meter {
+          responses(routine, input, constants, meter) returns found
+            and every at, channel in problem.channels {
+              is_right(found.0, at, rows, channel, input)
+            }
+        }
       }
     }
   }
@@ -54,13 +80,19 @@ pub fn compare(routine: Routine, problem: Problem, constants: Constants) -> Agre
   rows = direct.multiply_out(problem.formula, problem.transforms, constants)
   inputs = unit_inputs(problem)
   var worst_error = 0.0, entries = copy constants  // This rounds each distinct entry just once.
+  var meter = Meter { limit }
   for done, input in inputs {
     invariant every earlier in inputs[..done] {
-      responses(routine, earlier, constants) returns known
-        and every at, channel in problem.channels { is_right(known, at, rows, channel, earlier) }
+      any then: Meter {
+        responses(routine, earlier, constants, then) returns known
+          and every at, channel in problem.channels {
+            is_right(known.0, at, rows, channel, earlier)
+          }
+      }
     }
 
-    outputs = responses(routine, input, constants)
+    (outputs, charged) = responses(routine, input, constants, meter)
+    meter = charged
     for at, channel in problem.channels {
       invariant every earlier in 0..at {
         is_right(outputs, earlier, rows, problem.channels[earlier], input)
@@ -136,13 +168,21 @@ fn response_to(unit: Part, entry: Exact) -> Exact {
 // A channel's value, worked out exactly and also as the printed code would.
 data Response { exact: Exact, re: F64, im: F64 }
 
-fn responses(routine: Routine, unit: Input, constants: Constants) -> List<Response> {
-  values = run(routine, unit, constants)
-  routine.outputs.map(output => {
+// Also returns the meter, with this run's work added.
+fn responses(
+  routine: Routine,
+  unit: Input,
+  constants: Constants,
+  take meter: Meter,
+) -> (List<Response>, Meter) {
+  values = run(routine, unit, constants, edit meter)
+  found = routine.outputs.map(output => {
     re = values[slot(output.re, unit)]
     im = values[slot(output.im, unit)]
     Response { exact: re.exact.plus(im.exact.times(i)), re: re.rounded, im: im.rounded }
   })
+
+  (found, meter)
 }
 
 // A real value, worked out in the same two ways.
@@ -157,11 +197,12 @@ fn slot(operand: Operand, unit: Input) -> Int {
   }
 }
 
-fn run(routine: Routine, unit: Input, constants: Constants) -> List<Value> {
+fn run(routine: Routine, unit: Input, constants: Constants, edit meter: Meter) -> List<Value> {
   var values = [0, 1].map(number => Value { exact: exact.whole(number), rounded: F64(number) })
   for step in routine.steps {
     a = values[slot(step.operands().0, unit)]
     b = values[slot(step.operands().1, unit)]
+    meter.charge(work_for(step, a.exact, b.exact, constants))
     value = match step {
       :add(_, _) => Value { exact: a.exact.plus(b.exact), rounded: a.rounded + b.rounded }
       :subtract(_, _) => Value { exact: a.exact.minus(b.exact), rounded: a.rounded - b.rounded }
@@ -176,4 +217,13 @@ fn run(routine: Routine, unit: Input, constants: Constants) -> List<Value> {
   }
 
   values
+}
+
+// A product takes each pair of terms, and any other step each term.
+fn work_for(step: Step, a: Exact, b: Exact, constants: Constants) -> Int {
+  match step {
+    :add(_, _) | :subtract(_, _) => a.terms.size + b.terms.size
+    :negate(_) => a.terms.size
+    :multiply(factor, _) => constants.term_count(factor) * a.terms.size
+  }
 }

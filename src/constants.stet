@@ -172,6 +172,10 @@ pub fn Constants.real_value(self, real: Real) -> Exact {
   real.signed(@magnitudes[Int(real.magnitude)].value)
 }
 
+pub fn Constants.term_count(self, real: Real) -> Size {
+  @magnitudes[Int(real.magnitude)].value.terms.size
+}
+
 pub fn Constants.rounded(self, real: Real) -> F64 {
   rounded = @magnitudes[Int(real.magnitude)].rounded
   if real.is_negative { -rounded } else { rounded }

@@ -4,7 +4,7 @@
 // Whether a breakdown is in the way depends on the factors around it and on the channels, so this
 // finds out by trying. A request that needs nothing passed over takes one search and one check.
 import ./builder { Builder }
-import ./check { Agreement }
+import ./check { Agreement, TooMuchWork }
 import ./constants { Constants }
 import ./exact { OrderTooLarge }
 import ./expand { Problem }
@@ -57,7 +57,8 @@ fn attempt(
     return none
   }
 
-  agreement = check.compare(outcome.routine, problem, builder.constants) catch OrderTooLarge(_) {
+  agreement = check.compare(outcome.routine, problem, builder.constants) catch OrderTooLarge(_)
+      | TooMuchWork(_) {
     return none
   }
 
