@@ -4,7 +4,7 @@ import ./accuracy { Reference }
 import ./builder { Samples }
 import ./c_code { FunctionName }
 import ./channels
-import ./check { Agreement }
+import ./check { Agreement, WorkLimit }
 import ./constants { Constants }
 import ./evaluate { Evaluator }
 import ./expand { Problem }
@@ -25,6 +25,7 @@ pub data Request {
   name: FunctionName,
   fixed: Goal? = none,
   placement: Placement = :separate,
+  work_limit: WorkLimit = check.reasonable_work,
 }
 
 pub fn source_file(request: Request, take library: Library) -> Text {

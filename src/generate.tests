@@ -354,3 +354,32 @@ test "a breakdown inside another is passed over alone" {
 test "a breakdown isn't passed over if the work that's in the way is for other channels" {
   expect not source_for("F(13) * diag([w(2^27, j) for j in 0..12])", channels: "0").contains("over")
 }
+
+fn source_within(formula: Str, terms: Size, terms_per_step: Size) -> Text {
+  var library = Library()
+  library.add_standard_rules()
+  work_limit = WorkLimit { terms, terms_per_step }
+  request = Request { formula, channels: none, samples: :real, max_tries: 1, name: "f", work_limit }
+  source_file(request, library)
+}
+
+// With one try, the routine is by the first rule that applies. That's Rader's from size 13 on.
+test "whatever the gains, Rader's rule is passed over when its check is too much work" (seed: u32) {
+  var rng = random.new(seed)
+  size = [5, 12, 13, 13][rng.below(4)]
+  gain = ["j + 1", "w(8, j)", "1 - re(w(4, j)) / 2", "sqrt(2)"][rng.below(4)]
+  gains = "diag([{gain} for j in 0..{size - 1}])"
+  formula = ["F({size}) * {gains}", "{gains} * F({size})"][rng.below(2)]
+
+  unhurried = source_within(formula, 1 << 40, 0)
+  expect not unhurried.contains("passed over")
+  expect source_within(formula, 0, 1 << 20) == unhurried
+
+  hurried = source_within(formula, 0, 0)
+  if size < 13 {
+    expect hurried == unhurried
+  } else {
+    expect unhurried.contains("F(13) by rader")
+    expect hurried.contains("//   F(13) by symmetry\n//   passed over for F(13): rule rader\n")
+  }
+}
