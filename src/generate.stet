@@ -11,7 +11,7 @@ import ./expand { Problem }
 import ./fixed_point { Conversion, Goal }
 import ./library { Library }
 import ./parser
-import ./passing_over { Checked }
+import ./passing_over { Checked, Effort }
 import ./precision { Precision }
 import ./routine { Counts, Routine }
 import ./search { Outcome, Tries }
@@ -74,8 +74,9 @@ pub fn source_file(request: Request, take library: Library) -> Text {
     samples: request.samples,
   }
 
+  effort = Effort { max_tries: request.max_tries, work_limit: request.work_limit }
   Checked { searched, outcome, constants, agreement } =
-    passing_over.checked_routine(problem, request.max_tries, evaluator.constants)
+    passing_over.checked_routine(problem, effort, evaluator.constants)
   conversion = in_fixed_point(request.fixed, outcome.routine, problem, constants)
 
   var report: List<Text> = [

@@ -4,7 +4,7 @@
 // Whether a breakdown is in the way depends on the factors around it and on the channels, so this
 // finds out by trying. A request that needs nothing passed over takes one search and one check.
 import ./builder { Builder }
-import ./check { Agreement, TooMuchWork }
+import ./check { Agreement, TooMuchWork, WorkLimit }
 import ./constants { Constants }
 import ./exact { OrderTooLarge }
 import ./expand { Problem }
@@ -12,14 +12,17 @@ import ./integers { Positive }
 import ./matrix { Matrix, Transform, TransformId }
 import ./search { Outcome, Tries }
 
+// The bounds on each search, and on each check of a routine with extra roots.
+pub data Effort { max_tries: Tries, work_limit: WorkLimit }
+
 // `searched` has only the breakdowns that weren't passed over, and the plan counts among those.
 pub data Checked { searched: Problem, outcome: Outcome, constants: Constants, agreement: Agreement }
 
 // One of a transform's breakdowns.
 data Choice { id: TransformId, position: Size }
 
-pub fn checked_routine(problem: Problem, max_tries: Tries, constants: Constants) -> Checked {
-  if attempt(problem, [], max_tries, constants) is some(checked) { return checked }
+pub fn checked_routine(problem: Problem, effort: Effort, constants: Constants) -> Checked {
+  if attempt(problem, [], effort, constants) is some(checked) { return checked }
 
   // The suspects are all set aside, and then let back one at a time. Each try is a whole search and
   // check, so the few likely ones come first.
@@ -28,11 +31,11 @@ pub fn checked_routine(problem: Problem, max_tries: Tries, constants: Constants)
   for suspects in [likely, by_rules] {
     if suspects.is_empty() { continue }
 
-    var checked = attempt(problem, suspects, max_tries, constants) else continue
+    var checked = attempt(problem, suspects, effort, constants) else continue
     var set_aside = copy suspects
     for suspect in suspects {
       rest = set_aside.filter(other => other != suspect)
-      if not rest.is_empty() and attempt(problem, rest, max_tries, constants) is some(with_it) {
+      if not rest.is_empty() and attempt(problem, rest, effort, constants) is some(with_it) {
         checked = with_it
         set_aside = rest
       }
@@ -48,17 +51,24 @@ pub fn checked_routine(problem: Problem, max_tries: Tries, constants: Constants)
 fn attempt(
   problem: Problem,
   set_aside: [Choice],
-  max_tries: Tries,
+  effort: Effort,
   constants: Constants,
 ) -> Checked? {
   searched = without(problem, set_aside)
   var builder = Builder(constants)
-  outcome = search.cheapest(searched, max_tries, edit builder) catch OrderTooLarge(_) {
+  outcome = search.cheapest(searched, effort.max_tries, edit builder) catch OrderTooLarge(_) {
     return none
   }
 
-  agreement = check.compare(outcome.routine, problem, builder.constants) catch OrderTooLarge(_)
-      | TooMuchWork(_) {
+  // With no extra roots, the work is the formula's own, and no formula is refused for being slow.
+  is_limited = search.used_transforms(searched, outcome.plan).any(id => {
+    has_extra_roots(Choice { id, position: outcome.plan[id] }, searched.transforms, constants)
+  })
+
+  limit: WorkLimit? = if is_limited { effort.work_limit } else { none }
+  agreement = check.compare(
+    outcome.routine, problem, builder.constants, limit,
+  ) catch OrderTooLarge(_) | TooMuchWork(_) {
     return none
   }
 
