@@ -202,8 +202,9 @@ fn slot(operand: Operand, unit: Input) -> Int {
 }
 
 fn run(routine: Routine, unit: Input, constants: Constants, edit meter: Meter) -> List<Value> {
+  last_readers = routine.last_readers()
   var values = [0, 1].map(number => Value { exact: exact.whole(number), rounded: F64(number) })
-  for step in routine.steps {
+  for at, step in routine.steps {
     a = values[slot(step.operands().0, unit)]
     b = values[slot(step.operands().1, unit)]
     meter.charge(work_for(step, a.exact, b.exact, constants))
@@ -218,6 +219,13 @@ fn run(routine: Routine, unit: Input, constants: Constants, edit meter: Meter) -
     }
 
     values.push(value)
+
+    // A value can have thousands of terms, so keeping them all could take gigabytes.
+    for operand in [step.operands().0, step.operands().1] {
+      if operand is :temporary(number) and last_readers[number] == at {
+        values[slot(operand, unit)].exact = exact.zero
+      }
+    }
   }
 
   values

@@ -57,6 +57,24 @@ pub fn Routine.new(take steps: List<Step>, take outputs: List<Output>) -> Routin
   Routine { steps, outputs }
 }
 
+// For each temporary, the last step that reads it. The outputs count as one step after the others.
+pub fn Routine.last_readers(self) -> List<Size> {
+  var readers = List<Size>.filled(@steps.size, 0)
+  for at, step in @steps {
+    for operand in [step.operands().0, step.operands().1] {
+      if operand is :temporary(number) { readers[number] = at }
+    }
+  }
+
+  for output in @outputs {
+    for operand in [output.re, output.im] {
+      if operand is :temporary(number) { readers[number] = @steps.size }
+    }
+  }
+
+  readers
+}
+
 pub fn Routine.reads_imaginary_part(self) -> Bool {
   @steps.any(step => step.operands().0.is_imaginary_part() or step.operands().1.is_imaginary_part())
     or @outputs.any(output => output.re.is_imaginary_part() or output.im.is_imaginary_part())

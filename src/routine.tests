@@ -3,6 +3,17 @@ import ./constants
 const x: Operand = :input(Input { sample: 0, part: :re })
 const y: Operand = :input(Input { sample: 0, part: :im })
 
+test "a temporary's last reader is a later step, or else the outputs" {
+  steps: List<Step> = [
+    :negate(x),
+    :negate(:temporary(0)),
+    :add(:temporary(1), :temporary(0)),
+    :negate(:temporary(2)),
+  ]
+  expect Routine(steps, [Output { re: :temporary(3), im: :temporary(1) }]).last_readers()
+    == [2, 4, 3, 4]
+}
+
 test "pruning drops a chain of unwanted steps, and keeps what's needed indirectly" {
   steps: List<Step> = [
     :add(x, y),
