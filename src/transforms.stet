@@ -154,12 +154,13 @@ fn Evaluator.check_breakdown(self, breakdown: Breakdown, defined: Matrix) -> Boo
     fail misuse("rule {breakdown.label} is wrong: its matrix is {found_shape} and not {shape}")
   }
 
-  rows = direct.multiply_out(defined, @transforms, @constants)
   found = direct.multiply_out(breakdown.matrix, @transforms, @constants) catch OrderTooLarge(_) {
+    // This fails if the transform is itself beyond the limit, which is no fault of the rule's.
+    _ = direct.multiply_out(defined, @transforms, @constants)
     return false
   }
 
-  for row, entries in rows {
+  for row, entries in direct.multiply_out(defined, @transforms, @constants) {
     for column, expected in entries {
       if found[row][column] == expected { continue }
       difference = "row {row}, column {column} is {found[row][column]} and not {expected}"
