@@ -39,8 +39,9 @@ fn describe(input: Input) -> Text {
 // A check gives up once it's over both `terms` in all and `terms_per_step` on average.
 pub data WorkLimit { terms: Size, terms_per_step: Size }
 
-// `terms` takes over a minute, so no quicker check is given up. `terms_per_step` lets through
-// routines that are just long: F(43) averages under 200, and a delay filter of that size 11,000.
+// `terms` is a minute or two of work, and lowering it could change routines that are in use.
+// `terms_per_step` lets through those that are just long: F(43) averages under 200, where a delay
+// filter of that size averages 11,000.
 pub const reasonable_work = WorkLimit { terms: 600_000_000, terms_per_step: 5_000 }
 
 pub data TooMuchWork {}

@@ -31,7 +31,7 @@ pub OrderTooLarge is Shown {
 pub fn fraction(take numerator: Integer, take denominator: Integer) -> Exact {
   require not denominator.is_zero()
 
-  in_lowest_terms(1, [Term { exponent: 0, weight: numerator }], denominator)
+  in_lowest_terms(1, collected([Term { exponent: 0, weight: numerator }]), denominator)
 }
 
 pub fn whole(number: Int) -> Exact { fraction(Integer.from_int(number), Integer.from_int(1)) }
@@ -103,9 +103,10 @@ pub fn Exact.plus(self, other: Exact) -> Exact {
   if other.is_zero() { return self }
 
   order = common_order(self, other)
-  var terms = @scaled_terms(order, other.denominator)
-  terms.append(other.scaled_terms(order, @denominator))
-  in_lowest_terms(order, terms, @denominator.mul(other.denominator))
+  shared = @denominator.magnitude.gcd(other.denominator.magnitude).to_integer()
+  (own_factor, other_factor) = (quotient(other.denominator, shared), quotient(@denominator, shared))
+  terms = merged(@scaled_terms(order, own_factor), other.scaled_terms(order, other_factor))
+  in_lowest_terms(order, terms, @denominator.mul(own_factor))
 }
 
 pub fn Exact.minus(self, other: Exact) -> Exact { @plus(other.negated()) }
@@ -124,7 +125,14 @@ pub fn Exact.times(self, other: Exact) -> Exact {
     }
   }
 
-  from_any_roots(order, terms, @denominator.mul(other.denominator))
+  // Only a prime that's in both orders can take a product out of the basis.
+  for factor in integers.prime_powers(order) {
+    if @order % factor.prime == 0 and other.order % factor.prime == 0 {
+      terms = in_basis_for(factor, order, terms)
+    }
+  }
+
+  in_lowest_terms(order, collected(terms), @denominator.mul(other.denominator))
 }
 
 // Returns none for zero. The product of all of a number's Galois conjugates is rational, so this
@@ -233,7 +241,7 @@ fn common_order(left: Exact, right: Exact) -> Positive {
 
 fn from_any_roots(order: Positive, take terms: List<Term>, take denominator: Integer) -> Exact {
   for factor in integers.prime_powers(order) { terms = in_basis_for(factor, order, terms) }
-  in_lowest_terms(order, terms, denominator)
+  in_lowest_terms(order, collected(terms), denominator)
 }
 
 // Replaces each root that this prime keeps out of the basis by minus the others that are evenly
@@ -280,9 +288,32 @@ fn collected(take terms: List<Term>) -> List<Term> {
   sums
 }
 
-// Makes a number from roots that are already in the basis.
-fn in_lowest_terms(order: Positive, take roots: List<Term>, take denominator: Integer) -> Exact {
-  var terms = collected(roots), step: Int = order, common = denominator.magnitude
+// Collects the terms of two lists that are each collected already, which needs no sort.
+fn merged(take left: List<Term>, take right: List<Term>) -> List<Term> {
+  var sums = List<Term>()
+  right.reverse()
+  for term in take left {
+    while right.last() is some(next) and next.exponent < term.exponent {
+      sums.push(right.remove(right.size - 1))
+    }
+
+    if right.last() is some(next) and next.exponent == term.exponent {
+      weight = term.weight.add(next.weight)
+      if not weight.is_zero() { sums.push(Term { exponent: term.exponent, weight }) }
+      _ = right.pop()
+    } else {
+      sums.push(term)
+    }
+  }
+
+  right.reverse()
+  sums.append(right)
+  sums
+}
+
+// Makes a number from roots that are already in the basis, and collected.
+fn in_lowest_terms(order: Positive, take terms: List<Term>, take denominator: Integer) -> Exact {
+  var step: Int = order, common = denominator.magnitude
   for term in terms {
     if step != 1 { step = step.gcd(term.exponent) }
     if common.to_u64() != 1 { common = common.gcd(term.weight.magnitude) }
