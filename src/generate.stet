@@ -31,7 +31,7 @@ pub data Request {
 pub fn source_file(request: Request, take library: Library) -> Text {
   // A routine is only written out after it has matched the direct matrix.
   claim before c_code.function(_, written, outputs, samples, constants, _, _) {
-    any check.compare(checked, posed, known) returned _ {
+    any check.compare(checked, posed, known, _) returned _ {
       checked == written
         and posed.channels == outputs
         and posed.samples == samples

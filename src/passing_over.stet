@@ -22,6 +22,15 @@ pub data Checked { searched: Problem, outcome: Outcome, constants: Constants, ag
 data Choice { id: TransformId, position: Size }
 
 pub fn checked_routine(problem: Problem, effort: Effort, constants: Constants) -> Checked {
+  // The routine has matched the direct matrix of the problem as it was posed.
+  claim if succeeds {
+    any check.compare(routine, posed, known, _) returned _ {
+      routine == result.outcome.routine and posed == problem and identical(known, result.constants)
+    }
+  }
+
+  claim if succeeds { result.outcome.routine.uses_every_step() }
+
   if attempt(problem, [], effort, constants) is some(checked) { return checked }
 
   // The suspects are all set aside, and then let back one at a time. Each try is a whole search and
@@ -34,6 +43,13 @@ pub fn checked_routine(problem: Problem, effort: Effort, constants: Constants) -
     var checked = attempt(problem, suspects, effort, constants) else continue
     var set_aside = copy suspects
     for suspect in suspects {
+      invariant checked.outcome.routine.uses_every_step()
+      invariant any check.compare(routine, posed, known, _) returned _ {
+        routine == checked.outcome.routine
+          and posed == problem
+          and identical(known, checked.constants)
+      }
+
       rest = set_aside.filter(other => other != suspect)
       if not rest.is_empty() and attempt(problem, rest, effort, constants) is some(with_it) {
         checked = with_it
