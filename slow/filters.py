@@ -1,5 +1,5 @@
 #!/usr/bin/env python3
-"""Runs filters at the sizes where Rader's rule applies. It takes about ten minutes.
+"""Runs filters and mixers at the sizes where Rader's rule applies. It takes about ten minutes.
 
     stet build -o tmp/fftgen && PROGRAM=tmp/fftgen slow/filters.py
 """
@@ -31,3 +31,8 @@ for size, operations in [(29, 2538), (31, 2530), (37, 3210), (41, 3322)]:
 check("Inverse(43) * diag(1..43) * F(43)", 4202)
 for size, operations in [(43, 2016), (86, 4204), (129, 6736)]:
     check(f"F({size})", operations)
+
+# These are the costs by the symmetry rule alone.
+for size, operations in [(19, 828), (29, 1848), (31, 2100), (37, 2952), (41, 3600), (43, 3948)]:
+    mixer = f"F({size}) * diag([w(2^24, 12347 * j) for j in 0..{size - 1}])"
+    check(mixer, operations, [f"F({size}): rule rader"])
