@@ -1,7 +1,7 @@
 # Notes
 
 ## Open questions
-- **May an in-place routine copy samples into temporaries?** In `perm(1, 0)` or `diag(i)`, a store reads a sample that an earlier store has changed, and none of the ticket's cases shows that. To keep rule 1, such a sample is copied after the arithmetic, as in `const double t1 = x_re[0];`. Storing the channels in another order could save most copies, but the ticket fixes the order.
+- **May each search have the whole of `--tries`, when a breakdown is passed over?** A breakdown often isn't found to be in the way until the first search has used every try. So the search starts again, and rule 7 holds for each search, and not for the run as a whole. Otherwise `--tries 1`, and at some sizes the default, would leave no try for a routine that can be checked.
 
 ## Rules that must always hold
 1. A printed routine gives the same answer as the direct matrix on every unit input, in each channel that I asked for. It's equal in exact arithmetic, and finite in doubles.
@@ -15,6 +15,7 @@
 9. For any samples in range, no part of a fixed-point routine's output is further from the direct matrix's answer than the reported error.
 10. An in-place routine leaves every position after the last stored channel as it was.
 11. With `--real`, no channel depends on what `x_im` held before the call.
+12. What a command prints never depends on the machine's speed or free memory.
 
 Rules 1 to 7 hold for fixed-point routines too, with the exact comparison made before any rounding. Rules 1 to 9 hold for in-place routines too.
 
@@ -26,6 +27,8 @@ Rules 1 to 7 hold for fixed-point routines too, with the exact comparison made b
 - Within one routine, every use of a transform such as `F(4)` is broken down in the same way, unless the rule above leaves them different choices. Then the report can list it more than once.
 - A wrong rule stops the run, even if the search wouldn't have chosen it. A rule that applies to nothing in the formula only has its names checked.
 - Whether a pattern `i` is the constant goes by its own parameter alone. So with `transform S(i, z)`, the patterns `S(i, i)` match any first argument, and the constant as the second.
+- If a rule's `for`, `if` or `let` clauses go beyond the limit on orders, all of its breakdowns for that transform are passed over, under the rule's name alone.
+- The report lists a breakdown that was passed over even if the printed routine doesn't use its transform. If `--tries` stopped the search too, the first line says that.
 - A definition can only use transforms that are defined before it, and no transform can be defined twice, though rules can share a name. A transform's arguments are numbers.
 - Without `--fixed`, constants are printed as the nearest double, so one that's very near 1 appears as a multiplication by `1.0`. One that would be printed as zero or infinity is refused.
 - If the cheapest routine gives infinity or NaN for a unit input, it's refused, and no dearer one is printed in its place.
@@ -48,3 +51,9 @@ The owner has decided these, which used to be open questions:
 - A larger transform inside a rule, such as `F(16)` in Bluestein's rule for `F(7)`, is left as its definition.
 - `--name` refuses only C99's keywords and what isn't an identifier. Names that C reserves, such as `sin`, `__func__` and `int32_t`, are left to the compiler.
 - None of the compilers has an `int` of fewer than 32 bits, so 8-bit and 16-bit samples are added with no cast.
+- In-place routines keep their copies and their order of stores. They save arrays, but not stack.
+- A K of 0 gets no warning.
+- `--max-error` judges only the cheapest routine, though a dearer one may meet it.
+- Scaling the samples first may make no room in fixed point.
+- Uses of one transform share a breakdown, and inside its own rule it's left as its definition unless it's smaller.
+- Dividing by `sqrt(n)` is quick, but other arithmetic on roots of a large prime order may take minutes and gigabytes.

@@ -30,7 +30,7 @@ Build it with `stet build -o tmp/fftgen`.
 | `--in-place` | Store the channels [where the samples were](#in-place). |
 | `-r`, `--rules FILE` | Read your own transforms and rules. It can be repeated. |
 | `--no-standard-rules` | Break transforms down only by your own rules. |
-| `--tries N` | Try at most N complete breakdowns (500 by default). |
+| `--tries N` | Try at most N complete breakdowns in a search (500 by default). |
 | `--name NAME` | Name the C function. |
 | `--fixed B` | Print a [fixed-point routine](#fixed-point) for samples of B bits, from 2 to 32. |
 | `--fraction-bits Q` | With `--fixed`, give constants Q fraction bits, from 1 to 30 (15 by default). |
@@ -38,7 +38,9 @@ Build it with `stet build -o tmp/fftgen`.
 
 It exits with 1 for a mistake in a formula or a rule, for numbers that don't fit in doubles or in fixed point, or for a `--max-error` that can't be met. It exits with 2 for a bad option or an unreadable file, 3 if output was lost, and 4 if its own routine fails the comparison.
 
-`F(64)` takes a fraction of a second, `F(256)` about 3 seconds, `F(512)` about 20, and `F(1024)` about 150 seconds and 800 MB. Rader's rule makes some primes slow for their size, up to about 9 seconds for `F(43)`. `--fixed` adds about a tenth. `--max-error` may try all 30 values of Q, which takes `F(256)` to about 6 seconds.
+`F(64)` takes a fraction of a second, `F(256)` about 3 seconds, `F(512)` about 20, and `F(1024)` about 150 seconds and 800 MB. Rader's rule makes some primes slow for their size, up to about 9 seconds for `F(43)`. A filter between two such transforms can take two or three minutes. `--fixed` adds about a tenth to a plain transform, but can double or triple the time of a filter bank with 512 taps. `--max-error` may try all 30 values of Q, which takes `F(256)` to about 6 seconds.
+
+Dividing by `sqrt(n)` is as quick as multiplying by it. **Other arithmetic on roots of a large prime order may take minutes and gigabytes,** as a product of two diagonals of `w(10007, j)` around a transform does. `sqrt(n)` is made of roots of order n or 4n, so that includes `sqrt(100003)^2`.
 
 ## Fixed point
 
@@ -73,6 +75,11 @@ The operations are the same as in doubles. Each part of each sample has to be fr
 
 Each temporary's line ends with the signed bits that it needs, and "values" is the largest of those and B. The error is how far the real or imaginary part of any output can be from the direct matrix's answer, rounded up. Both allow for the worst samples, and for every rounding being off by a half in the worse direction, so a routine may never reach them. If a temporary or a K needs more than 32 bits, the routine is refused. The search doesn't look at widths or error.
 
+Watch out for these:
+- **A K of 0 gets no warning.** `F(8)/100000 --fixed 16` prints a routine whose channels are always 0. Compare the reported error with the size of your answers.
+- **`--max-error` judges only the cheapest routine.** When it says that E can't be met, a dearer one may meet it, as the `symmetry` rule alone does for `F(17) --fixed 12 --max-error 10`.
+- **Scaling the samples first may make no room.** The simplifier can move the scaling after the additions, so `F(16) * (I(16) / 16) --fixed 30` is refused.
+
 The printed code assumes this of its compiler:
 - It's C99 or later, and `<stdint.h>` has the exact-width types from `int8_t` to `int64_t`.
 - `int` has at least 32 bits, since C adds, subtracts and negates 8-bit and 16-bit samples as `int`s.
@@ -101,6 +108,8 @@ The printed code assumes this of its compiler:
 
 The search, the operations, the report and the refusals are the same as without `--in-place`. If a channel needs a part of a sample that an earlier store changes, that part is copied after the arithmetic, as `t1` is above. A copy isn't counted as an operation, and in fixed point its width is B.
 
+**An in-place routine saves arrays, but not stack.** All of the arithmetic comes before the stores, so the results wait in temporaries.
+
 ## Formulas
 
 A formula is a matrix that multiplies the column of samples, so its rightmost factor acts first. Everything is numbered from 0.
@@ -119,7 +128,7 @@ A formula is a matrix that multiplies the column of samples, so its rightmost fa
 | `%`, `< <= > >=`, `gcd(a, b)`, `is_prime(n)`, `primitive_root(p)` | more for whole numbers |
 | `[1, 2]`, `0..7`, `[k for j in 0..7 if j != 3 let k = j * j]` | lists, where a range includes both ends |
 
-In `diag`, `perm`, `kron` and `sum`, a list stands for its items. `#` starts a comment.
+In `diag`, `perm`, `kron` and `sum`, a list stands for its items. `#` starts a comment, which runs to the next LF or CR.
 
 ## Rules
 
@@ -138,9 +147,29 @@ A transform's definition is always a candidate too. The [standard rules](src/sta
 
     tmp/fftgen 'Bank(16, 4)' --rules examples/filter_bank.rules --real --channels 2..5 --name bank
 
+Two things can make a routine dearer than it might be, even "with none left to try":
+- **Uses of one transform share a breakdown.** So the halves of `diag(F(17), F(17)) --channels 1,17..33` are cheaper if you generate them separately.
+- **Inside its own rule, a transform is left as its definition unless it's smaller.** So a rule `G(n, -1) => perm(...) * G(n, 1)` gets none of the rules for `G(n, 1)`, and the report doesn't say so.
+
+### Breakdowns that are passed over
+
+**A breakdown is passed over if, with it, a routine can't be built and checked within these limits:**
+- No number may need a root of unity of an order above 2,147,483,647.
+- If the routine uses a breakdown with roots that its transform lacks, as Rader's rule has, the check may handle 600 million terms of exact sums, or 5,000 for each operation that it has run if that's more. That's a count and not a time, so it's the same on any machine.
+
+fftgen finds out by trying. When a limit is hit, it searches again without the breakdowns that could be the cause, and lets each back that can be. Each search has the whole of `--tries`, and the report is about the last one that worked:
+
+    $ tmp/fftgen 'F(19) * diag([w(2^24, 12347 * j) for j in 0..18])'
+    ...
+    // Search: the cheapest of 2 breakdowns, with some passed over
+    //   F(19) by symmetry
+    //   passed over for F(19): rule rader
+
+A definition is never passed over, so a matrix that's itself beyond the limit on orders is refused. A rule or a routine that's found wrong stops the run.
+
 ## What you can rely on
 
-The simplifier and the rules aren't proved right. Instead, **every run checks its routine** against the direct matrix, in exact arithmetic: in each requested channel, for a 1 in each sample and an i in each complex one. Those answers also have to be finite in doubles. It's proved that no routine is printed without passing this check. The check is made before constants are rounded to doubles or to fixed point, and the reported error in doubles has no limit. Every run also checks each breakdown that a rule offers against its transform's definition.
+The simplifier and the rules aren't proved right. Instead, **every run checks its routine** against the direct matrix, in exact arithmetic: in each requested channel, for a 1 in each sample and an i in each complex one. Those answers also have to be finite in doubles. It's proved that no routine is printed without passing this check. The check is made before constants are rounded to doubles or to fixed point, and the reported error in doubles has no limit. Every run also checks each breakdown that a rule offers against its transform's definition, or else passes it over.
 
 These rules are proved, as far as each one says. `stet prove --list-claims` lists the claims behind them.
 
@@ -149,7 +178,7 @@ These rules are proved, as far as each one says. `stet prove --list-claims` list
 - **Unwanted work.** Removing it doesn't change how any requested channel is computed, and no operation is left whose result is unused.
 - **Zero and one.** A constant counts as 0, 1 or -1 only by its exact form, never by rounding, and nothing is multiplied by one that does. Another constant can still round to `1.0`, or to a K of 0. It's only tested that every way of writing a number gives the same exact form.
 - **Permutations.** Products and Kronecker products of permutations take no operations, so long as any rule that breaks them down uses only those too. It's only tested that `perm`, `I` and `L` are read as permutations, and that one is free beside other factors or when it's written with `matrix`, `blocks` or `diag`. The order of the channels can still change the cost, as NOTES.md shows.
-- **The search.** It keeps to its limit on tries, and picks the cheapest routine that it built: the one with the fewest operations, and then the fewest multiplications. Which breakdowns it tries, and that the first of equal routines wins, are only tested.
+- **The search.** Each search keeps to its limit on tries, and picks the cheapest routine that it built: the one with the fewest operations, and then the fewest multiplications. Which breakdowns it tries or passes over, and that the first of equal routines wins, are only tested.
 - **Widths.** For any samples in range, each temporary of a fixed-point routine fits the width on its line. No width or K needs more than 32 bits. It's only tested that K is the nearest whole number, and that no width is larger than it should be.
 - **`--max-error`.** No Q that fits and meets E is passed over for a larger one, going by the errors that fftgen works out. **The error bound itself is only tested,** with or without this option: that the chosen Q meets E, and that no output is further from the direct matrix's answer than the report says.
 - **In place.** Each channel gets the value that it would in separate arrays, and the positions after the last channel are left as they were. Every run checks that a routine for real samples never reads `x_im`. It's only tested that no copy is needless, and that the report and the refusals don't change.
@@ -164,3 +193,5 @@ The routine and the direct matrix share the reading of the formula and the exact
 - src/exact.tests decides by cyclotomic polynomials which sums of roots are 0, 1 or -1.
 - test/printed.py recounts the operations and checks the temporaries in the built program's output, up to `F(256)`. test/compiled.py compiles the same routines, and compares their answers with a separately computed transform. Only that script needs a C compiler, and it's skipped if there's none.
 - test/fixed.py works out each K, width, error and refusal again by a plain model, up to `F(256)`. test/compiled.py checks that the compiled fixed-point routines give exactly that model's answers.
+
+slow/filters.py runs the filters and mixers of prime sizes up to 43, and checks their costs and times. It takes about ten minutes, so run it by hand.

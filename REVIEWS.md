@@ -1,5 +1,7 @@
 # Reviews
 
+The bugs below have been fixed, and NOTES.md has the owner's answers to the questions.
+
 ## 2027-01-08, of 8ee23eb
 
 I found one bug, which is a crash. I found no wrong routine from a formula or rule file in the documented form.
