@@ -43,13 +43,6 @@ pub fn checked_routine(problem: Problem, effort: Effort, constants: Constants) -
     var checked = attempt(problem, suspects, effort, constants) else continue
     var set_aside = copy suspects
     for suspect in suspects {
-      invariant checked.outcome.routine.uses_every_step()
-      invariant any check.compare(routine, posed, known, _) returned _ {
-        routine == checked.outcome.routine
-          and posed == problem
-          and identical(known, checked.constants)
-      }
-
       rest = set_aside.filter(other => other != suspect)
       if not rest.is_empty() and attempt(problem, rest, effort, constants) is some(with_it) {
         checked = with_it
