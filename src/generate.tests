@@ -331,9 +331,14 @@ test "no right rule gets a formula refused, and any that's passed over is named"
     expect routes.any(route => route != :plain and line.ends_with("rule {route.name}"))
   }
 
-  // With the phase as its argument, A can't take any of those routes.
+  // With the phase as its argument, A can't take any of those routes. But factors only merge as a
+  // routine is built, so that route isn't found out if the search stops before it.
   if is_near_limit and not formula.contains("diag") {
-    expect routes.all(route => route == :plain or source.contains("): rule {route.name}\n"))
+    is_unreached = has_one_try and routes[0] == :plain and routes[1] == :factors
+    expect passed_over.size == if is_unreached { 0 } else { routes.count(route => route != :plain) }
+    for route in routes {
+      expect route == :plain or is_unreached or source.contains("): rule {route.name}\n")
+    }
   }
 }
 
