@@ -1,30 +1,17 @@
 // These tests run the real main on a simulated machine.
 import server/scenarios { CommandResult, run_command, start_command }
 
+// Each file is a name and its text.
+pub fn run_tool(arguments: Str, files: [(Str, [u8])] = []) -> CommandResult {
+  var result = CommandResult {}
+  scenarios.run(main, autostart: false, files: files, () => { result = run_command(arguments) })
+  result
+}
+
 const by_hand =
   "rule by_hand: F(4) => kron(F(2), I(2)) * diag(1, 1, 1, -i) * kron(I(2), F(2)) * L(4, 2)"
 
-fn with_tool(scene: fn()) {
-  scenarios.run(
-    main,
-    autostart: false,
-    files: [
-      ("good", by_hand),
-      ("bad", by_hand.replace("-i", "i")),
-      ("windows", "\u{feff}# Saved with a byte-order mark.\r\n{by_hand}\r\n"),
-    ],
-    scene,
-  )
-}
-
-fn run_with_rules(arguments: Str, rules: Str) -> CommandResult {
-  var result = CommandResult {}
-  scenarios.run(main, autostart: false, files: [("a.rules", rules)], () => {
-    result = run_command("{arguments} -r a.rules")
-  })
-
-  result
-}
+pub const wrong_by_hand = by_hand.replace("-i", "i")
 
 test "a routine and its report" with scenarios {
   expected = """
@@ -47,29 +34,22 @@ test "a routine and its report" with scenarios {
     }
 
     """
-  with_tool(() => {
-    expect run_command("F(4) -r good --no-standard-rules --real -c 3,0 --name four")
-      == CommandResult { stdout: expected }
-  })
+  expect run_tool("F(4) -r good --no-standard-rules --real -c 3,0 --name four", [("good", by_hand)])
+    == CommandResult { stdout: expected }
 }
 
 test "the search starts from the user's rules, and stops at --tries" with scenarios {
   expected = "// Search: the cheapest of 2 breakdowns, stopped by --tries\n//   F(4) by by_hand\n"
-  with_tool(() => {
-    expect run_command("F(4) -r good --tries 2").stdout.contains(expected)
-  })
+  expect run_tool("F(4) -r good --tries 2", [("good", by_hand)]).stdout.contains(expected)
 }
 
 test "a rule file can have a byte-order mark and CR LF" with scenarios {
-  with_tool(() => {
-    expect run_command("F(4) -r windows") == run_command("F(4) -r good")
-  })
+  windows = "\u{feff}# Saved with a byte-order mark.\r\n{by_hand}\r\n"
+  expect run_tool("F(4) -r a", [("a", windows)]) == run_tool("F(4) -r a", [("a", by_hand)])
 }
 
 test "a constant that only rounds to -1 is printed as a multiplication" with scenarios {
-  with_tool(() => {
-    expect run_command("--real -- -diag(1+1e-30)").stdout.contains("t0 = -1.0 * x_re[0];")
-  })
+  expect run_tool("--real -- -diag(1+1e-30)").stdout.contains("t0 = -1.0 * x_re[0];")
 }
 
 test "a refusal says why, and prints no code" with scenarios {
@@ -85,29 +65,24 @@ test "a refusal says why, and prints no code" with scenarios {
     ("F(4) -c 4", 2, "there's no channel 4, as they go from 0 to 3"),
     ("F(4) -r x", 2, "\"x\": no such file or folder"),
   )
-  with_tool(() => {
-    expect run_command(arguments) == CommandResult { exit_code, stderr: "fftgen: {message}\n" }
-  })
+  expect run_tool(arguments, [("bad", wrong_by_hand)])
+    == CommandResult { exit_code, stderr: "fftgen: {message}\n" }
 }
 
 test "a routine that overflows is refused, though its matrix fits in doubles" with scenarios {
-  with_tool(() => {
-    expect run_command("1e-200*F(2)*diag(1e200,1)*F(2)*diag(1e200,1)") == CommandResult {
-      exit_code: 1,
-      stderr: "fftgen: channel 0 overflows in doubles when sample 0 is 1\n",
-    }
-  })
+  expect run_tool("1e-200*F(2)*diag(1e200,1)*F(2)*diag(1e200,1)") == CommandResult {
+    exit_code: 1,
+    stderr: "fftgen: channel 0 overflows in doubles when sample 0 is 1\n",
+  }
 }
 
 test "a bad option is refused" with scenarios {
   arguments = each("", "F(4) --tries 0", "F(4) --name 4x", "F(4) -c 1 -c 2")
-  with_tool(() => {
-    expect run_command(arguments) is CommandResult { exit_code: 2, stdout: "", .. }
-  })
+  expect run_tool(arguments) is CommandResult { exit_code: 2, stdout: "", .. }
 }
 
 test "a reader that goes away ends the tool with 141" with scenarios {
-  with_tool(() => {
+  scenarios.run(main, autostart: false, () => {
     process = start_command("F(2)")
     process.close_output()
     expect process.wait_for_exit(1m) == 141
@@ -137,9 +112,7 @@ test "a fixed-point routine with no multiplication has no helper" with scenarios
     }
 
     """
-  with_tool(() => {
-    expect run_command("F(4) --real --channels 0,1 --fixed 8") == CommandResult { stdout: expected }
-  })
+  expect run_tool("F(4) --real --channels 0,1 --fixed 8") == CommandResult { stdout: expected }
 }
 
 test "a fixed-point routine's helper is named after it" with scenarios {
@@ -182,9 +155,7 @@ test "a fixed-point routine's helper is named after it" with scenarios {
     }
 
     """
-  with_tool(() => {
-    expect run_command("F(3) --name three --fixed 12") == CommandResult { stdout: expected }
-  })
+  expect run_tool("F(3) --name three --fixed 12") == CommandResult { stdout: expected }
 }
 
 test "a multiplication stays, whatever its constant rounds to" with scenarios {
@@ -221,11 +192,9 @@ test "a multiplication stays, whatever its constant rounds to" with scenarios {
     }
 
     """
-  with_tool(() => {
-    expect run_command(
-      "'diag(3/8, -3/8, 3/8 - 1e-30, 1/100, 99/100, -1, 3)' --real --fixed 4 --fraction-bits 2"
-    ) == CommandResult { stdout: expected }
-  })
+  expect run_tool(
+    "'diag(3/8, -3/8, 3/8 - 1e-30, 1/100, 99/100, -1, 3)' --real --fixed 4 --fraction-bits 2"
+  ) == CommandResult { stdout: expected }
 }
 
 test "work for unwanted channels can't make a routine too wide" with scenarios {
@@ -251,10 +220,8 @@ test "work for unwanted channels can't make a routine too wide" with scenarios {
     }
 
     """
-  with_tool(() => {
-    expect run_command("'diag(2, F(4))' --real --channels 0 --fixed 31")
-      == CommandResult { stdout: expected }
-  })
+  expect run_tool("'diag(2, F(4))' --real --channels 0 --fixed 31")
+    == CommandResult { stdout: expected }
 }
 
 test "a fixed-point refusal says why, and prints no code" with scenarios {
@@ -267,26 +234,21 @@ test "a fixed-point refusal says why, and prints no code" with scenarios {
     ),
     ("diag(1e300) --fixed 2", "the constant K for t0 needs 1013 bits, but fixed point has 32"),
   )
-  with_tool(() => {
-    expect run_command(arguments) == CommandResult { exit_code: 1, stderr: "fftgen: {message}\n" }
-  })
+  expect run_tool(arguments) == CommandResult { exit_code: 1, stderr: "fftgen: {message}\n" }
 }
 
 test "an unwanted channel's constant isn't refused, and the values are as wide as the samples"
     with scenarios {
-  with_tool(() => {
-    expect run_command("diag(1e300,1e-400,1/8) -c 2 --fixed 32").stdout.contains("32-bit values")
-  })
+  expect run_tool("diag(1e300,1e-400,1/8) -c 2 --fixed 32").stdout.contains("32-bit values")
 }
 
 test "what's refused in doubles is refused in fixed point" with scenarios {
   formula = each("diag(1e-400)", "diag(1e9,1e-400)", "diag(1e400)", "F(4) -r bad", "F(4) -c 4")
-  with_tool(() => {
-    refusal = run_command(formula)
-    expect refusal.exit_code != 0
-    expect run_command("{formula} --fixed 8") == refusal
-    expect run_command("{formula} --fixed 8 --max-error 0") == refusal
-  })
+  files: List<(Str, [u8])> = [("bad", wrong_by_hand)]
+  refusal = run_tool(formula, files)
+  expect refusal.exit_code != 0
+  expect run_tool("{formula} --fixed 8", files) == refusal
+  expect run_tool("{formula} --fixed 8 --max-error 0", files) == refusal
 }
 
 test "a bad fixed-point option is refused by name" with scenarios {
@@ -303,11 +265,9 @@ test "a bad fixed-point option is refused by name" with scenarios {
     ("--fixed 8 --fraction-bits 15 --max-error 1", "--fraction-bits --max-error"),
     ("--fraction-bits 15 --max-error 1", "--fraction-bits --max-error --fixed"),
   )
-  with_tool(() => {
-    refusal = run_command("F(4) {options}")
-    expect refusal is CommandResult { exit_code: 2, stdout: "", .. }
-    expect names.words().all(name => refusal.stderr.lines()[0].contains(name))
-  })
+  refusal = run_tool("F(4) {options}")
+  expect refusal is CommandResult { exit_code: 2, stdout: "", .. }
+  expect names.words().all(name => refusal.stderr.lines()[0].contains(name))
 }
 
 test "--max-error takes the fewest fraction bits that will do" with scenarios {
@@ -346,10 +306,8 @@ test "--max-error takes the fewest fraction bits that will do" with scenarios {
     }
 
     """
-  with_tool(() => {
-    expect run_command("F(8) --real --channels 3,1 --fixed 8 --max-error 0.75")
-      == CommandResult { stdout: expected }
-  })
+  expect run_tool("F(8) --real --channels 3,1 --fixed 8 --max-error 0.75")
+    == CommandResult { stdout: expected }
 }
 
 test "--max-error can be met exactly, and passes over what's refused" with scenarios {
@@ -359,9 +317,7 @@ test "--max-error can be met exactly, and passes over what's refused" with scena
     ("diag(1+2^-30) --fixed 31 --max-error 0.5", 30),
     ("diag(-0.99) --fixed 32 --max-error 99999999999999999999", 6),  // With fewer, K is -2^Q.
   )
-  with_tool(() => {
-    expect run_command(arguments).stdout.contains(" {fraction_bits}-bit fractions")
-  })
+  expect run_tool(arguments).stdout.contains(" {fraction_bits}-bit fractions")
 }
 
 test "a --max-error that can't be met says why" with scenarios {
@@ -369,12 +325,10 @@ test "a --max-error that can't be met says why" with scenarios {
     ("F(8) --real --channels 3,1 --fixed 8", "the least error is 0.51"),
     ("F(4) --fixed 31", "a temporary or a constant always needs more than 32 bits"),
   )
-  with_tool(() => {
-    expect run_command("{arguments} --max-error 0.5") == CommandResult {
-      exit_code: 1,
-      stderr: "fftgen: --max-error 0.50 can't be met: with 1 to 30 fraction bits, {reason}\n",
-    }
-  })
+  expect run_tool("{arguments} --max-error 0.5") == CommandResult {
+    exit_code: 1,
+    stderr: "fftgen: --max-error 0.50 can't be met: with 1 to 30 fraction bits, {reason}\n",
+  }
 }
 
 test "an in-place routine takes just two arrays" with scenarios {
@@ -395,9 +349,7 @@ test "an in-place routine takes just two arrays" with scenarios {
     }
 
     """
-  with_tool(() => {
-    expect run_command("F(2) --in-place") == CommandResult { stdout: expected }
-  })
+  expect run_tool("F(2) --in-place") == CommandResult { stdout: expected }
 }
 
 test "in place, the channels are side by side in the order asked for" with scenarios {
@@ -423,10 +375,8 @@ test "in place, the channels are side by side in the order asked for" with scena
     }
 
     """
-  with_tool(() => {
-    expect run_command("F(4) --channels 3,1 --name pick --in-place")
-      == CommandResult { stdout: expected }
-  })
+  expect run_tool("F(4) --channels 3,1 --name pick --in-place")
+    == CommandResult { stdout: expected }
 }
 
 test "an in-place routine for real samples takes both arrays" with scenarios {
@@ -451,10 +401,7 @@ test "an in-place routine for real samples takes both arrays" with scenarios {
     }
 
     """
-  with_tool(() => {
-    expect run_command("F(4) --real --channels 0..2 --in-place")
-      == CommandResult { stdout: expected }
-  })
+  expect run_tool("F(4) --real --channels 0..2 --in-place") == CommandResult { stdout: expected }
 }
 
 test "an in-place routine can have more channels than samples" with scenarios {
@@ -478,10 +425,7 @@ test "an in-place routine can have more channels than samples" with scenarios {
     }
 
     """
-  with_tool(() => {
-    expect run_command("matrix([[1,1],[1,-1],[2,0]]) --in-place")
-      == CommandResult { stdout: expected }
-  })
+  expect run_tool("matrix([[1,1],[1,-1],[2,0]]) --in-place") == CommandResult { stdout: expected }
 }
 
 test "a channel has its line even if that changes nothing" with scenarios {
@@ -500,9 +444,7 @@ test "a channel has its line even if that changes nothing" with scenarios {
     }
 
     """
-  with_tool(() => {
-    expect run_command("diag(1,2) --in-place") == CommandResult { stdout: expected }
-  })
+  expect run_tool("diag(1,2) --in-place") == CommandResult { stdout: expected }
 }
 
 test "in place, fixed-point arrays have 32-bit items" with scenarios {
@@ -533,10 +475,8 @@ test "in place, fixed-point arrays have 32-bit items" with scenarios {
     }
 
     """
-  with_tool(() => {
-    expect run_command("F(3) --real --channels 0,1 --fixed 12 --in-place")
-      == CommandResult { stdout: expected }
-  })
+  expect run_tool("F(3) --real --channels 0,1 --fixed 12 --in-place")
+    == CommandResult { stdout: expected }
 }
 
 test "--in-place works with --max-error" with scenarios {
@@ -559,10 +499,7 @@ test "--in-place works with --max-error" with scenarios {
     }
 
     """
-  with_tool(() => {
-    expect run_command("F(2) --fixed 8 --max-error 0 --in-place")
-      == CommandResult { stdout: expected }
-  })
+  expect run_tool("F(2) --fixed 8 --max-error 0 --in-place") == CommandResult { stdout: expected }
 }
 
 test "--in-place changes no refusal" with scenarios {
@@ -574,20 +511,17 @@ test "--in-place changes no refusal" with scenarios {
     ("F(4) -r bad", 1, "rule by_hand is wrong"),
     ("F(4) -c 4", 2, "no channel 4"),
   )
-  with_tool(() => {
-    refusal = run_command("{arguments} --in-place")
-    expect refusal == CommandResult { exit_code, stderr: run_command(arguments).stderr }
-    expect refusal.stderr.contains(reason)
-  })
+  files: List<(Str, [u8])> = [("bad", wrong_by_hand)]
+  refusal = run_tool("{arguments} --in-place", files)
+  expect refusal == CommandResult { exit_code, stderr: run_tool(arguments, files).stderr }
+  expect refusal.stderr.contains(reason)
 }
 
 test "--in-place takes no value, and the help gives the room that it needs" with scenarios {
-  with_tool(() => {
-    expect run_command("F(2) --in-place=yes") is CommandResult { exit_code: 2, stdout: "", .. }
-    expect run_command("--help").stdout
-      .lines()
-      .any(line => line.contains("--in-place") and line.contains("room"))
-  })
+  expect run_tool("F(2) --in-place=yes") is CommandResult { exit_code: 2, stdout: "", .. }
+  expect run_tool("--help").stdout
+    .lines()
+    .any(line => line.contains("--in-place") and line.contains("room"))
 }
 
 test "a lone CR ends a comment in a rule file" with scenarios {
@@ -611,13 +545,15 @@ test "a lone CR ends a comment in a rule file" with scenarios {
     }
 
     """
-  expect run_with_rules("A", "transform A = F(2) # first stage\r * diag(1, 2)\r")
-    == CommandResult { stdout: expected }
+  expect run_tool("A -r a.rules", [
+    ("a.rules", "transform A = F(2) # first stage\r * diag(1, 2)\r"),
+  ]) == CommandResult { stdout: expected }
 }
 
 test "a lone CR counts as a line, and so does CR LF" with scenarios {
-  expect run_with_rules("A", "# one\r\n# two\rtransform A = F(2)\n# four\r * Missing(2)\r")
-    == CommandResult { exit_code: 1, stderr: "fftgen: a.rules:5:4: Missing isn't defined\n" }
+  expect run_tool("A -r a.rules", [
+    ("a.rules", "# one\r\n# two\rtransform A = F(2)\n# four\r * Missing(2)\r"),
+  ]) == CommandResult { exit_code: 1, stderr: "fftgen: a.rules:5:4: Missing isn't defined\n" }
 }
 
 table LineEnding | characters: Str {
@@ -644,9 +580,9 @@ test "however their lines end, a formula and a rule file give what they do with 
 ) with scenarios {
   given = diagonal_of(lines)
   plain = diagonal_of(lines.map(((line, _)) => (line, LineEnding.lf)))
-  expect run_with_rules("A", "transform A = {given}")
-    == run_with_rules("A", "transform A = {plain}")
-  expect run_with_rules("'{given}'", "") == run_with_rules("'{plain}'", "")
+  expect run_tool("A -r a.rules", [("a.rules", "transform A = {given}")])
+    == run_tool("A -r a.rules", [("a.rules", "transform A = {plain}")])
+  expect run_tool("'{given}'") == run_tool("'{plain}'")
 }
 
 const quarter_turn = "transform R(z) = diag(1, z)\nrule quarter: R(i) => diag(1, w(4, 3))\n"
@@ -668,7 +604,8 @@ test "a rule for R(i) isn't applied to R(2)" with scenarios {
     }
 
     """
-  expect run_with_rules("R(2)", quarter_turn) == CommandResult { stdout: expected }
+  expect run_tool("R(2) -r a.rules", [("a.rules", quarter_turn)])
+    == CommandResult { stdout: expected }
 }
 
 test "a rule for R(i) is applied to R(i)" with scenarios {
@@ -692,7 +629,8 @@ test "a rule for R(i) is applied to R(i)" with scenarios {
     }
 
     """
-  expect run_with_rules("'diag(R(i), R(3))'", quarter_turn) == CommandResult { stdout: expected }
+  expect run_tool("'diag(R(i), R(3))' -r a.rules", [("a.rules", quarter_turn)])
+    == CommandResult { stdout: expected }
 }
 
 test "a pattern i is a name where the definition's parameter is i" with scenarios {
@@ -713,8 +651,9 @@ test "a pattern i is a name where the definition's parameter is i" with scenario
     }
 
     """
-  expect run_with_rules("S(2)", "transform S(i) = diag(1, i)\nrule same: S(i) => diag(1, i)\n")
-    == CommandResult { stdout: expected }
+  expect run_tool("S(2) -r a.rules", [
+    ("a.rules", "transform S(i) = diag(1, i)\nrule same: S(i) => diag(1, i)\n"),
+  ]) == CommandResult { stdout: expected }
 }
 
 test "a formula can be divided by the square root of a large number" with scenarios {
@@ -759,9 +698,7 @@ test "a formula can be divided by the square root of a large number" with scenar
     }
 
     """
-  with_tool(() => {
-    expect run_command("F(4)/sqrt(65535)") == CommandResult { stdout: expected }
-  })
+  expect run_tool("F(4)/sqrt(65535)") == CommandResult { stdout: expected }
 }
 
 test "the square root of a large prime can be raised to -1" with scenarios {
@@ -783,9 +720,7 @@ test "the square root of a large prime can be raised to -1" with scenarios {
     }
 
     """
-  with_tool(() => {
-    expect run_command("F(2)*sqrt(100003)^-1 --real") == CommandResult { stdout: expected }
-  })
+  expect run_tool("F(2)*sqrt(100003)^-1 --real") == CommandResult { stdout: expected }
 }
 
 fn mixer(size: Int, bits: Int) -> Text {
@@ -794,7 +729,7 @@ fn mixer(size: Int, bits: Int) -> Text {
 
 test "a mixer within the limit on orders gets a routine, without Rader's rule" with scenarios {
   set_time_limit(120s)
-  expect run_with_rules("'{mixer(19, 24)}'", "").stdout.lines().first_items(6) == [
+  expect run_tool("'{mixer(19, 24)}'").stdout.lines().first_items(6) == [
     "// {mixer(19, 24)}: 19 complex samples to 19 channels",
     "// Cost: 828 operations (432 additions, 396 multiplications, 0 negations)",
     "// Search: the cheapest of 2 breakdowns, with some passed over",
@@ -806,7 +741,7 @@ test "a mixer within the limit on orders gets a routine, without Rader's rule" w
 
 test "a mixer that's itself beyond the limit on orders is refused" with scenarios {
   set_time_limit(120s)
-  expect run_with_rules("'{mixer(19, 30)}'", "") == CommandResult {
+  expect run_tool("'{mixer(19, 30)}'") == CommandResult {
     exit_code: 1,
     stderr: "fftgen: a constant needs a root of unity of an order above 2147483647\n",
   }
