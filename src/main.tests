@@ -48,6 +48,53 @@ test "a rule file can have a byte-order mark and CR LF" with scenarios {
   expect run_tool("F(4) -r a", [("a", windows)]) == run_tool("F(4) -r a", [("a", by_hand)])
 }
 
+test "a rule file can use an earlier one's transforms" with scenarios {
+  first = "transform H = matrix([[1, 1], [1, -1]])\n"
+  second = "transform B = kron(H, H)\nrule stages: B => kron(H, I(2)) * kron(I(2), H)\n"
+  expected = """
+    // B: 4 real samples to 1 channel
+    // Cost: 3 operations (3 additions, 0 multiplications, 0 negations)
+    // Search: the cheapest of 1 breakdown, stopped by --tries
+    //   B by stages
+    // Check: equals the direct matrix on 4 unit inputs, in exact arithmetic
+    //   largest error on those in doubles: 0.0e+00
+    void transform(const double *restrict x_re,
+                   double *restrict y_re, double *restrict y_im)
+    \{
+      const double t0 = x_re[0] - x_re[1];
+      const double t1 = x_re[2] - x_re[3];
+      const double t2 = t0 - t1;
+      y_re[0] = t2; y_im[0] = 0.0;  // channel 3
+    }
+
+    """
+  expect run_tool(
+    "B -r a.rules --rules b.rules --no-standard-rules --real --channels 3 --tries 1",
+    [("a.rules", first), ("b.rules", second)],
+  ) == CommandResult { stdout: expected }
+}
+
+test "0 and 1 are recognized by their exact values" with scenarios {
+  expected = """
+    // diag(1 + w(3, 1) + w(3, 2), sqrt(2) * re(w(8, 1)), 1 + 1e-30): 3 real samples to 3 channels
+    // Cost: 1 operation (0 additions, 1 multiplication, 0 negations)
+    // Search: the cheapest of 1 breakdown, with none left to try
+    // Check: equals the direct matrix on 3 unit inputs, in exact arithmetic
+    //   largest error on those in doubles: 0.0e+00
+    void transform(const double *restrict x_re,
+                   double *restrict y_re, double *restrict y_im)
+    \{
+      const double t0 = 1.0 * x_re[2];
+      y_re[0] = 0.0; y_im[0] = 0.0;  // channel 0
+      y_re[1] = x_re[1]; y_im[1] = 0.0;  // channel 1
+      y_re[2] = t0; y_im[2] = 0.0;  // channel 2
+    }
+
+    """
+  expect run_tool("'diag(1 + w(3, 1) + w(3, 2), sqrt(2) * re(w(8, 1)), 1 + 1e-30)' --real")
+    == CommandResult { stdout: expected }
+}
+
 test "a constant that only rounds to -1 is printed as a multiplication" with scenarios {
   expect run_tool("--real -- -diag(1+1e-30)").stdout.contains("t0 = -1.0 * x_re[0];")
 }
@@ -63,6 +110,7 @@ test "a refusal says why, and prints no code" with scenarios {
     ),
     ("diag(10^-400)", 1, "a constant is too large or too small for a double"),
     ("F(4) -c 4", 2, "there's no channel 4, as they go from 0 to 3"),
+    ("F(8) --channels 1..3,2", 2, "channel 2 is requested twice"),
     ("F(4) -r x", 2, "\"x\": no such file or folder"),
   )
   expect run_tool(arguments, [("bad", wrong_by_hand)])
@@ -477,6 +525,30 @@ test "in place, fixed-point arrays have 32-bit items" with scenarios {
     """
   expect run_tool("F(3) --real --channels 0,1 --fixed 12 --in-place")
     == CommandResult { stdout: expected }
+}
+
+test "in place, a fixed-point permutation copies what it would overwrite" with scenarios {
+  expected = """
+    // perm(2, 0, 1): 3 complex samples to 3 channels
+    // Cost: 0 operations (0 additions, 0 multiplications, 0 negations)
+    // Search: the cheapest of 1 breakdown, with none left to try
+    // Check: equals the direct matrix on 6 unit inputs, in exact arithmetic
+    // Fixed point: 10-bit samples, 15-bit fractions, 10-bit values
+    //   error for any samples: at most 0.00
+    #include <stdint.h>
+    void transform(int32_t *restrict x_re, int32_t *restrict x_im)
+    \{
+      const int32_t t0 = x_re[0];  // 10-bit
+      const int32_t t1 = x_im[0];  // 10-bit
+      const int32_t t2 = x_re[1];  // 10-bit
+      const int32_t t3 = x_im[1];  // 10-bit
+      x_re[0] = x_re[2]; x_im[0] = x_im[2];  // channel 0
+      x_re[1] = t0; x_im[1] = t1;  // channel 1
+      x_re[2] = t2; x_im[2] = t3;  // channel 2
+    }
+
+    """
+  expect run_tool("'perm(2, 0, 1)' --in-place --fixed 10") == CommandResult { stdout: expected }
 }
 
 test "--in-place works with --max-error" with scenarios {
