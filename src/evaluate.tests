@@ -70,6 +70,18 @@ expect result("primitive_root(8)") == "f:1:1: expected a prime, but got 8"
 expect result("w(2^30, 1) + w(3, 1)")
   == "f:1:12: a constant needs a root of unity of an order above 2147483647"
 
+test "a transform that's itself beyond the limit on orders is refused, with the calls that led there" {
+  rules = """
+    transform Inner(k) = diag(w(2^30, 1) * w(k, 1))
+    transform Outer = 2 * Inner(3)
+    transform Stages = diag(w(2^30, 1)) * diag(w(3, 1))
+    rule plain: Stages => I(1)
+    """
+  reason = "a constant needs a root of unity of an order above 2147483647"
+  expect result("I(1) * Outer", rules) == "f:1:8: in Outer: r:2:23: in Inner(3): r:1:38: {reason}"
+  expect result("Stages", rules) == "f:1:1: in Stages: r:4:6: {reason}"
+}
+
 expect result("F(2)") == "matrix([[1, 1], [1, -1]])"
 expect result("F(4) * matrix([[0], [1], [0], [0]])") == result("matrix([[1], [-i], [-1], [i]])")
 expect result("L(6, 2)") == result("perm(0, 2, 4, 1, 3, 5)")
