@@ -40,27 +40,25 @@ fn bind(take scope: Scope, name: Str, take meaning: Value) -> Scope {
   scope
 }
 
-// Runs `work`, and gives its mistakes a location if they have none.
+// Runs `work`, and gives its failure a location if it has none.
 fn located<T>(at: Location, work: fn() -> T fails Mistake | Misuse | OrderTooLarge) -> T
-    fails Mistake {
+    fails Mistake | OrderTooLarge {
   work() catch failure {
     match failure {
       Mistake(mistake) => fail mistake
-      Misuse(cause) => fail Mistake {
-        at,
-        message: cause.message,
-        is_beyond_limit: cause.is_beyond_limit,
-      }
-      OrderTooLarge(cause) => fail Mistake { at, message: "{cause}", is_beyond_limit: true }
+      Misuse(cause) => fail at.mistake(cause.message)
+      OrderTooLarge(cause) if cause.trail.is_empty() => fail OrderTooLarge { trail: ["{at}"] }
+      OrderTooLarge(cause) => fail cause
     }
   }
 }
 
-fn Evaluator.evaluate(edit self, expression: Expression, scope: Scope) -> Value fails Mistake {
+fn Evaluator.evaluate(edit self, expression: Expression, scope: Scope) -> Value
+    fails Mistake | OrderTooLarge {
   located<Value>(expression.at, () => match expression.kind {
     :number(number) => :number(number)
-    :name(name) => @look_up(name, scope)
-    :call(name, arguments) => @call(name, @evaluate_all(arguments, scope))
+    :name(name) => @look_up(expression.at, name, scope)
+    :call(name, arguments) => @call(expression.at, name, @evaluate_all(arguments, scope))
     :negation(inner) => {
       operand = @evaluate(inner.value, scope)
       value.apply(:times, :number(exact.whole(-1)), operand, edit @constants)
@@ -103,19 +101,22 @@ fn Evaluator.scopes(edit self, clauses: [Clause], scope: Scope) -> List<Scope> {
   }
 }
 
-fn Evaluator.look_up(edit self, name: Str, scope: Scope) -> Value {
+fn Evaluator.look_up(edit self, at: Location, name: Str, scope: Scope) -> Value {
   if scope.last_where(binding => binding.name == name) is some(local) { return local.meaning }
-  @call(name, [])
+  @call(at, name, [])
 }
 
-fn Evaluator.call(edit self, name: Str, arguments: [Value]) -> Value {
+fn Evaluator.call(edit self, at: Location, name: Str, arguments: [Value]) -> Value {
   if builtins.named(name) is some(builtin) { return builtin.call(arguments, edit @constants) }
 
   shared = copy @library
   definition = shared.definitions.get(name) else fail misuse("{name} isn't defined")
   builtins.check_arity(name, definition.parameters.size, arguments.size)
   call = Call { name, arguments: arguments.map(argument => argument.as_number()) }
-  :matrix(@transform(call, definition) catch mistake {
-    fail Misuse { message: "in {call}: {mistake}", is_beyond_limit: mistake.is_beyond_limit }
+  :matrix(@transform(call, definition) catch failure {
+    match failure {
+      Mistake(mistake) => fail at.mistake("in {call}: {mistake}")
+      OrderTooLarge(cause) => fail OrderTooLarge { trail: ["{at}", "in {call}"] + cause.trail }
+    }
   })
 }

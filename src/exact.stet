@@ -19,12 +19,14 @@ pub type Exact {
   pub readonly denominator: Integer,
 }
 
-// The roots in one number have no common order that's a Positive.
-pub data OrderTooLarge {}
+// The roots in one number have no common order that's a Positive. If the number is in a formula or
+// a rule, `trail` has the locations and calls that led to it, from the outermost in.
+pub data OrderTooLarge { trail: List<Text> = [] }
 
 pub OrderTooLarge is Shown {
-  fn text(self) -> LogLine {
-    "a constant needs a root of unity of an order above {integers.max_positive}"
+  fn text(self) -> Text {
+    reason = "a constant needs a root of unity of an order above {integers.max_positive}"
+    (@trail + [reason]).join(": ")
   }
 }
 

@@ -3,11 +3,15 @@ import ./exact { Exact }
 
 pub data Location { source: Text, line: Int, column: Int }
 
-// Something wrong in what the user wrote, or else just beyond the limit on the orders of roots.
-pub data Mistake { at: Location, message: Text, is_beyond_limit: Bool = false }
+pub Location is Shown {
+  fn text(self) -> Text { "{@source}:{@line}:{@column}" }
+}
+
+// Something wrong in what the user wrote.
+pub data Mistake { at: Location, message: Text }
 
 pub Mistake is Shown {
-  fn text(self) -> Text { "{@at.source}:{@at.line}:{@at.column}: {@message}" }
+  fn text(self) -> Text { "{@at}: {@message}" }
 }
 
 pub fn Location.mistake(self, message: Str) -> Mistake { Mistake { at: self, message } }

@@ -103,10 +103,12 @@ fn Evaluator.apply_rules(edit self, call: Call, defined: Matrix) -> Transform {
 }
 
 // Returns none if `work` goes beyond the limit on orders, and forgets the calls that it was in.
-fn Evaluator.within_limit<T>(edit self, work: fn(edit Evaluator) -> T fails Mistake) -> T? {
+fn Evaluator.within_limit<T>(
+  edit self,
+  work: fn(edit Evaluator) -> T fails Mistake | OrderTooLarge,
+) -> T? {
   (in_progress, verdicts) = (copy @in_progress, copy @verdicts)
-  work(edit self) catch mistake {
-    if not mistake.is_beyond_limit { fail mistake }
+  work(edit self) catch OrderTooLarge(_) {
     @in_progress = in_progress
     @verdicts = verdicts
     none

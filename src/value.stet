@@ -9,7 +9,7 @@ import ./syntax { Operator }
 pub type Value = number(Exact) | matrix(Matrix) | condition(Bool) | list(List<Value>)
 
 // A mistake whose location isn't known yet.
-pub data Misuse { message: Text, is_beyond_limit: Bool = false }
+pub data Misuse { message: Text }
 
 pub fn misuse(message: Str) -> Misuse { Misuse { message } }
 
