@@ -1,7 +1,7 @@
 // Evaluates what the user wrote into structured matrices.
 import ./builtins
 import ./constants { Constants }
-import ./direct
+import ./direct { Rows }
 import ./exact { Exact, OrderTooLarge }
 import ./library { Library }
 import ./matrix { Breakdown, Matrix, Transform }

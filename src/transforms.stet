@@ -86,11 +86,7 @@ fn Evaluator.apply_rules(edit self, call: Call, defined: Matrix) -> Transform {
     }
 
     for scope in scopes {
-      built = @within_limit((edit evaluator) => {
-        Breakdown { label: label(rule, scope), matrix: evaluator.matrix(rule.body, scope) }
-      })
-
-      if built is some(breakdown) and located(rule.at, () => @check_breakdown(breakdown, defined)) {
+      if @checked_breakdown(rule, scope, defined) is some(breakdown) {
         breakdowns.push(breakdown)
       } else {
         passed_over.push(label(rule, scope))
@@ -100,6 +96,42 @@ fn Evaluator.apply_rules(edit self, call: Call, defined: Matrix) -> Transform {
 
   breakdowns.push(Breakdown { label: "its definition", matrix: defined })
   Transform { label: "{call}", breakdowns, passed_over }
+}
+
+// Fails if the breakdown is wrong, and returns none if it goes beyond the limit on orders. Checking
+// here names the rule that's at fault, even if the search would never have chosen it.
+fn Evaluator.checked_breakdown(edit self, rule: Rule, scope: Scope, defined: Matrix) -> Breakdown? {
+  matrix = try @within_limit((edit evaluator) => evaluator.matrix(rule.body, scope))
+  breakdown = Breakdown { label: label(rule, scope), matrix }
+  check_shape(rule.at, breakdown, defined)
+  found = @within_limit((edit evaluator) => evaluator.multiply_out(breakdown.matrix))
+
+  // If this goes beyond the limit, the transform does and not just the rule, so the call fails. It
+  // comes second because holding its entries meanwhile would take more memory.
+  expected = located(rule.at, () => @multiply_out(defined))
+  check_entries(rule.at, breakdown, try found, expected)
+  breakdown
+}
+
+fn Evaluator.multiply_out(self, formula: Matrix) -> Rows {
+  direct.multiply_out(formula, @transforms, @constants)
+}
+
+fn check_shape(at: Location, breakdown: Breakdown, defined: Matrix) {
+  (found, expected) = (breakdown.matrix.shape(), defined.shape())
+  if found != expected {
+    fail at.mistake("rule {breakdown.label} is wrong: its matrix is {found} and not {expected}")
+  }
+}
+
+fn check_entries(at: Location, breakdown: Breakdown, found: Rows, expected: Rows) {
+  for row, entries in expected {
+    for column, entry in entries {
+      if found[row][column] == entry { continue }
+      difference = "row {row}, column {column} is {found[row][column]} and not {entry}"
+      fail at.mistake("rule {breakdown.label} is wrong: {difference}")
+    }
+  }
 }
 
 // Returns none if `work` goes beyond the limit on orders, and forgets the calls that it was in.
@@ -145,30 +177,4 @@ fn label(rule: Rule, scope: Scope) -> Text {
   }
 
   text
-}
-
-// Fails if the breakdown is wrong, and returns false if it can't be multiplied out within the limit
-// on orders. Checking here names the rule that's at fault, even if the search would never have
-// chosen it.
-fn Evaluator.check_breakdown(self, breakdown: Breakdown, defined: Matrix) -> Bool {
-  (found_shape, shape) = (breakdown.matrix.shape(), defined.shape())
-  if found_shape != shape {
-    fail misuse("rule {breakdown.label} is wrong: its matrix is {found_shape} and not {shape}")
-  }
-
-  found = direct.multiply_out(breakdown.matrix, @transforms, @constants) catch OrderTooLarge(_) {
-    // This fails if the transform is itself beyond the limit, which is no fault of the rule's.
-    _ = direct.multiply_out(defined, @transforms, @constants)
-    return false
-  }
-
-  for row, entries in direct.multiply_out(defined, @transforms, @constants) {
-    for column, expected in entries {
-      if found[row][column] == expected { continue }
-      difference = "row {row}, column {column} is {found[row][column]} and not {expected}"
-      fail misuse("rule {breakdown.label} is wrong: {difference}")
-    }
-  }
-
-  true
 }
