@@ -33,27 +33,41 @@ pub fn checked_routine(problem: Problem, effort: Effort, constants: Constants) -
 
   if attempt(problem, [], effort, constants) is some(checked) { return checked }
 
-  // The suspects are all set aside, and then let back one at a time. Each try is a whole search and
-  // check, so the few likely ones come first.
+  // Each attempt is a whole search and check, so the few likely suspects come first.
   by_rules = choices_by_rules(problem.transforms)
   likely = by_rules.filter(choice => has_extra_roots(choice, problem.transforms, constants))
-  for suspects in [likely, by_rules] {
-    if suspects.is_empty() { continue }
+  if pass_over_among(likely, problem, effort, constants) is some(checked) { return checked }
+  if pass_over_among(by_rules, problem, effort, constants) is some(checked) { return checked }
 
-    var checked = attempt(problem, suspects, effort, constants) else continue
-    var set_aside = copy suspects
-    for suspect in suspects {
-      rest = set_aside.filter(other => other != suspect)
-      if not rest.is_empty() and attempt(problem, rest, effort, constants) is some(with_it) {
-        checked = with_it
-        set_aside = rest
-      }
+  // Even the definitions alone ran into a limit. They have no extra roots, so their check had no
+  // limit on work, and it can only have been the one on orders.
+  fail OrderTooLarge {}
+}
+
+// Sets all the suspects aside, and then lets each back if a routine can still be checked with it.
+// Returns none if something else is in the way. The caller has already tried setting nothing aside,
+// which ran into a limit, so that isn't tried again.
+fn pass_over_among(
+  suspects: [Choice],
+  problem: Problem,
+  effort: Effort,
+  constants: Constants,
+) -> Checked? {
+  if suspects.is_empty() { return none }
+
+  var checked = try attempt(problem, suspects, effort, constants)
+  var set_aside = copy suspects
+  for suspect in suspects {
+    rest = set_aside.filter(other => other != suspect)
+    if rest.is_empty() { break }  // All the others are back, so this one is the cause.
+
+    if attempt(problem, rest, effort, constants) is some(with_it) {
+      checked = with_it
+      set_aside = rest
     }
-
-    return checked
   }
 
-  fail OrderTooLarge {}
+  checked
 }
 
 // Searches without the breakdowns that are set aside. Returns none if that runs into a limit.
