@@ -6,7 +6,8 @@ import ./constants { Constants }
 import ./direct
 import ./exact { Exact }
 import ./expand { Problem }
-import ./routine { Input, Operand, Part, Routine, Step }
+import ./routine { Input, Operand, Part, Routine }
+import ./work { Meter, WorkLimit }
 
 const i = exact.imaginary_unit()
 
@@ -33,28 +34,6 @@ pub Overflow is Shown {
 fn describe(input: Input) -> Text {
   unit = if input.part == :re { "1" } else { "i" }
   "sample {input.sample} is {unit}"
-}
-
-// Work is counted in terms of exact numbers, and not in seconds, so it's the same on any machine.
-// A check gives up once it's over both `terms` in all and `terms_per_step` on average.
-pub data WorkLimit { terms: Size, terms_per_step: Size }
-
-// `terms` is a minute or two of work, and lowering it could change routines that are in use.
-// `terms_per_step` lets through those that are just long: F(43) averages under 200, where a delay
-// filter of that size averages 11,000.
-pub const reasonable_work = WorkLimit { terms: 600_000_000, terms_per_step: 5_000 }
-
-pub data TooMuchWork {}
-
-// The work that's been done, on all the unit inputs so far.
-data Meter { limit: WorkLimit?, terms: Int = 0, steps: Int = 0 }
-
-fn Meter.charge(edit self, terms: Int) {
-  @terms += terms
-  @steps += 1
-  if @limit is some(limit) and @terms > max(limit.terms, limit.terms_per_step * @steps) {
-    fail TooMuchWork {}
-  }
 }
 
 pub fn compare(
@@ -85,7 +64,7 @@ pub fn compare(
   rows = direct.multiply_out(problem.formula, problem.transforms, constants)
   inputs = unit_inputs(problem)
   var worst_error = 0.0, entries = copy constants  // This rounds each distinct entry just once.
-  var meter = Meter { limit }
+  var meter = Meter(limit)
   for done, input in inputs {
     invariant every earlier in inputs[..done] {
       any then: Meter {
@@ -208,7 +187,7 @@ fn run(routine: Routine, unit: Input, constants: Constants, edit meter: Meter) -
   for at, step in routine.steps {
     a = values[slot(step.operands().0, unit)]
     b = values[slot(step.operands().1, unit)]
-    meter.charge(work_for(step, a.exact, b.exact, constants))
+    meter.charge(step, a.exact, b.exact, constants)
     value = match step {
       :add(_, _) => Value { exact: a.exact.plus(b.exact), rounded: a.rounded + b.rounded }
       :subtract(_, _) => Value { exact: a.exact.minus(b.exact), rounded: a.rounded - b.rounded }
@@ -230,13 +209,4 @@ fn run(routine: Routine, unit: Input, constants: Constants, edit meter: Meter) -
   }
 
   values
-}
-
-// A product takes each pair of terms, and any other step each term.
-fn work_for(step: Step, a: Exact, b: Exact, constants: Constants) -> Int {
-  match step {
-    :add(_, _) | :subtract(_, _) => a.terms.size + b.terms.size
-    :negate(_) => a.terms.size
-    :multiply(factor, _) => constants.term_count(factor) * a.terms.size
-  }
 }

@@ -4,7 +4,7 @@ import ./accuracy { Reference }
 import ./builder { Samples }
 import ./c_code { FunctionName }
 import ./channels
-import ./check { Agreement, WorkLimit }
+import ./check { Agreement }
 import ./constants { Constants }
 import ./evaluate { Evaluator }
 import ./expand { Problem }
@@ -16,6 +16,7 @@ import ./precision { Precision }
 import ./routine { Counts, Routine }
 import ./search { Outcome, Tries }
 import ./storing { Placement }
+import ./work { WorkLimit }
 
 pub data Request {
   formula: Text,
@@ -25,7 +26,9 @@ pub data Request {
   name: FunctionName,
   fixed: Goal? = none,
   placement: Placement = :separate,
-  work_limit: WorkLimit = check.reasonable_work,
+
+  // No option sets this. Only tests do, so that a small formula can reach the limit.
+  work_limit: WorkLimit = work.reasonable_limit,
 }
 
 pub fn source_file(request: Request, take library: Library) -> Text {

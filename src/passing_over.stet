@@ -4,13 +4,14 @@
 // Whether a breakdown is in the way depends on the factors around it and on the channels, so this
 // finds out by trying. A request that needs nothing passed over takes one search and one check.
 import ./builder { Builder }
-import ./check { Agreement, TooMuchWork, WorkLimit }
+import ./check { Agreement }
 import ./constants { Constants }
 import ./exact { OrderTooLarge }
 import ./expand { Problem }
 import ./integers { Positive }
 import ./matrix { Matrix, Transform, TransformId }
 import ./search { Outcome, Tries }
+import ./work { TooMuchWork, WorkLimit }
 
 // The bounds on each search, and on each check of a routine with extra roots.
 pub data Effort { max_tries: Tries, work_limit: WorkLimit }

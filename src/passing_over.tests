@@ -18,7 +18,7 @@ test "a wrong routine stops the run, though another breakdown would be right" {
     samples: :real,
   }
 
-  effort = Effort { max_tries: 9, work_limit: check.reasonable_work }
+  effort = Effort { max_tries: 9, work_limit: work.reasonable_limit }
   expect checked_routine(problem, effort, constants) fails Mismatch { .. }
 }
 
