@@ -6,8 +6,9 @@ import ./constants { Constants }
 import ./direct
 import ./exact { Exact }
 import ./expand { Problem }
-import ./routine { Input, Operand, Part, Routine }
-import ./work { Meter, WorkLimit }
+import ./interpreter { Interpreter, Response }
+import ./routine { Input, Part, Routine }
+import ./work { WorkLimit }
 
 const i = exact.imaginary_unit()
 
@@ -49,11 +50,10 @@ pub fn compare(
     rows = direct.multiply_out(problem.formula, problem.transforms, constants)
     every input: Input {
       if is_input_of(problem, input) {
-        any meter: Meter {
-          responses(routine, input, constants, meter) returns found
-            and every at, channel in problem.channels {
-              is_right(found.0, at, rows, channel, input)
-            }
+        any Interpreter.responses(ran, unit) returned found {
+          ran.runs(routine, constants)
+            and unit == input
+            and every at, channel in problem.channels { is_right(found, at, rows, channel, input) }
         }
       }
     }
@@ -64,19 +64,18 @@ pub fn compare(
   rows = direct.multiply_out(problem.formula, problem.transforms, constants)
   inputs = unit_inputs(problem)
   var worst_error = 0.0, entries = copy constants  // This rounds each distinct entry just once.
-  var meter = Meter(limit)
+  var interpreter = Interpreter(routine, constants, limit)
   for done, input in inputs {
+    invariant interpreter.runs(routine, constants)
     invariant every earlier in inputs[..done] {
-      any then: Meter {
-        responses(routine, earlier, constants, then) returns known
-          and every at, channel in problem.channels {
-            is_right(known.0, at, rows, channel, earlier)
-          }
+      any Interpreter.responses(ran, unit) returned known {
+        ran.runs(routine, constants)
+          and unit == earlier
+          and every at, channel in problem.channels { is_right(known, at, rows, channel, earlier) }
       }
     }
 
-    (outputs, charged) = responses(routine, input, constants, meter)
-    meter = charged
+    outputs = interpreter.responses(input)
     for at, channel in problem.channels {
       invariant every earlier in 0..at {
         is_right(outputs, earlier, rows, problem.channels[earlier], input)
@@ -147,66 +146,4 @@ fn unit_inputs(problem: Problem) -> List<Input> {
 // What an entry of the matrix makes of a sample that's 1 or i.
 fn response_to(unit: Part, entry: Exact) -> Exact {
   if unit == :re { entry } else { entry.times(i) }
-}
-
-// A channel's value, worked out exactly and also as the printed code would.
-data Response { exact: Exact, re: F64, im: F64 }
-
-// Also returns the meter, with this run's work added.
-fn responses(
-  routine: Routine,
-  unit: Input,
-  constants: Constants,
-  take meter: Meter,
-) -> (List<Response>, Meter) {
-  values = run(routine, unit, constants, edit meter)
-  found = routine.outputs.map(output => {
-    re = values[slot(output.re, unit)]
-    im = values[slot(output.im, unit)]
-    Response { exact: re.exact.plus(im.exact.times(i)), re: re.rounded, im: im.rounded }
-  })
-
-  (found, meter)
-}
-
-// A real value, worked out in the same two ways.
-data Value { exact: Exact, rounded: F64 }
-
-// Where `run` keeps an operand's value: zero and one come first, and then the temporaries.
-fn slot(operand: Operand, unit: Input) -> Int {
-  match operand {
-    :zero => 0
-    :input(input) => if input == unit { 1 } else { 0 }
-    :temporary(number) => 2 + number
-  }
-}
-
-fn run(routine: Routine, unit: Input, constants: Constants, edit meter: Meter) -> List<Value> {
-  last_readers = routine.last_readers()
-  var values = [0, 1].map(number => Value { exact: exact.whole(number), rounded: F64(number) })
-  for at, step in routine.steps {
-    a = values[slot(step.operands().0, unit)]
-    b = values[slot(step.operands().1, unit)]
-    meter.charge(step, a.exact, b.exact, constants)
-    value = match step {
-      :add(_, _) => Value { exact: a.exact.plus(b.exact), rounded: a.rounded + b.rounded }
-      :subtract(_, _) => Value { exact: a.exact.minus(b.exact), rounded: a.rounded - b.rounded }
-      :negate(_) => Value { exact: a.exact.negated(), rounded: -a.rounded }
-      :multiply(factor, _) => Value {
-        exact: constants.real_value(factor).times(a.exact),
-        rounded: constants.rounded(factor) * a.rounded,
-      }
-    }
-
-    values.push(value)
-
-    // A value can have thousands of terms, so keeping them all could take gigabytes.
-    for operand in [step.operands().0, step.operands().1] {
-      if operand is :temporary(number) and last_readers[number] == at {
-        values[slot(operand, unit)].exact = exact.zero
-      }
-    }
-  }
-
-  values
 }

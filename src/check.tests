@@ -1,5 +1,5 @@
 import ./matrix
-import ./routine { Output, Step }
+import ./routine { Operand, Output, Step }
 
 const x_re: Operand = :input(Input { sample: 0, part: :re })
 const x_im: Operand = :input(Input { sample: 0, part: :im })
