@@ -15,13 +15,13 @@ data Value { exact: Exact, rounded: F64 }
 pub type Interpreter {
   routine: read Routine,
   constants: read Constants,
-  last_readers: List<Size>,
+  last_reads: List<List<Size>>,
   meter: Meter,
 }
 
 // The limit is on all of the interpreter's runs together.
 pub fn Interpreter.new(routine: Routine, constants: Constants, limit: WorkLimit?) -> Interpreter {
-  Interpreter { routine, constants, last_readers: routine.last_readers(), meter: Meter(limit) }
+  Interpreter { routine, constants, last_reads: routine.last_reads(), meter: Meter(limit) }
 }
 
 pub spec fn Interpreter.runs(self, routine: Routine, constants: Constants) -> Bool {
@@ -66,11 +66,7 @@ fn Interpreter.run(edit self, unit: Input) -> List<Value> {
     values.push(value)
 
     // A value can have thousands of terms, so keeping them all could take gigabytes.
-    for operand in [step.operands().0, step.operands().1] {
-      if operand is :temporary(number) and @last_readers[number] == at {
-        values[slot(operand, unit)].exact = exact.zero
-      }
-    }
+    for number in @last_reads[at] { values[slot(:temporary(number), unit)].exact = exact.zero }
   }
 
   values

@@ -10,8 +10,13 @@ test "a temporary's last reader is a later step, or else the outputs" {
     :add(:temporary(1), :temporary(0)),
     :negate(:temporary(2)),
   ]
-  expect Routine(steps, [Output { re: :temporary(3), im: :temporary(1) }]).last_readers()
-    == [2, 4, 3, 4]
+  expect Routine(steps, [Output { re: :temporary(3), im: :temporary(1) }]).last_reads()
+    == [[], [], [0], [2]]
+}
+
+test "a temporary that a step reads twice is listed once" {
+  steps: List<Step> = [:negate(x), :add(:temporary(0), :temporary(0))]
+  expect Routine(steps, [Output { re: :temporary(1), im: :zero }]).last_reads() == [[], [0]]
 }
 
 test "pruning drops a chain of unwanted steps, and keeps what's needed indirectly" {

@@ -41,7 +41,7 @@ pub fn scale(routine: Routine, precision: Precision, constants: Constants) -> (S
   }
 
   multipliers = multipliers_for(routine, precision, constants)
-  last_readers = find_last_readers(routine)
+  last_reads = routine.last_reads()
   var widths = List<Width>(), sums = Sums()
   for number, step in routine.steps {
     invariant widths.size == number
@@ -65,11 +65,7 @@ pub fn scale(routine: Routine, precision: Precision, constants: Constants) -> (S
     sums[number] = Frozen.of(sum)
 
     // A large routine's sums would take gigabytes if they were all kept.
-    for operand in [step.operands().0, step.operands().1] {
-      if operand is :temporary(earlier) and last_readers[earlier] == number {
-        _ = sums.swap_remove(earlier)
-      }
-    }
+    for earlier in last_reads[number] { _ = sums.swap_remove(earlier) }
   }
 
   (Scaling { precision, multipliers, widths }, sums)
@@ -141,22 +137,4 @@ pub fn sum_of(operand: Operand, sums: Sums) -> Frozen<WeightedSum> {
     :temporary(number) => sums.get(number) else panic("a sum is kept until its last reader")
     :zero => Frozen.of(WeightedSum {})
   }
-}
-
-// For each temporary, returns the last step that reads it. The outputs count as one more step.
-fn find_last_readers(routine: Routine) -> List<Int> {
-  var last_readers = List.filled(routine.steps.size, 0)
-  for number, step in routine.steps {
-    for operand in [step.operands().0, step.operands().1] {
-      if operand is :temporary(earlier) { last_readers[earlier] = number }
-    }
-  }
-
-  for output in routine.outputs {
-    for operand in [output.re, output.im] {
-      if operand is :temporary(earlier) { last_readers[earlier] = routine.steps.size }
-    }
-  }
-
-  last_readers
 }
