@@ -7,24 +7,31 @@ import ./printed { Run, Variables }
 import ./rounding
 import ./scaling { TooWide }
 
-fn source_for(
+pub fn source_for(
   formula: Str,
   samples: Samples = :complex,
   channels: Text? = none,
   fixed: Goal? = none,
   placement: Placement = :separate,
+  rules: Str = "",
+  max_tries: Tries = 4,
+  work_limit: WorkLimit = work.reasonable_limit,
 ) -> Text {
-  var library = Library()
-  library.add_standard_rules()
-  request = Request { formula, channels, samples, max_tries: 4, name: "f", fixed, placement }
-  source_file(request, library)
-}
-
-fn source_with_rules(formula: Str, rules: Str, max_tries: Tries = 4) -> Text {
   var library = Library()
   library.add("r", rules)
   library.add_standard_rules()
-  source_file(Request { formula, channels: none, samples: :complex, max_tries, name: "f" }, library)
+  request = Request {
+    formula,
+    channels,
+    samples,
+    max_tries,
+    name: "f",
+    fixed,
+    placement,
+    work_limit,
+  }
+
+  source_file(request, library)
 }
 
 // Runs the code with `unit` in one sample, and zero in the others.
@@ -54,6 +61,13 @@ fn reported_counts(source: Str) -> List<Int> {
   source.lines()[1].words().filter_map(word => word.trim_prefix("(").replace(",", "").to_int())
 }
 
+// The report has the counts of what was run, and no temporary went unread.
+fn expect_cost_as_reported(source: Str, run: Run) {
+  counts: List<Int> = [run.additions, run.multiplications, run.negations]
+  expect reported_counts(source) == [counts.sum()] + counts
+  expect run.unread.is_empty()
+}
+
 type Side = Int where 1 <= it <= 6
 
 test "the printed code computes what any formula means, at the reported cost" (
@@ -76,9 +90,7 @@ test "the printed code computes what any formula means, at the reported cost" (
         expect error_in(run, at, unit.times(formula.entries[channel][sample])) < 1e-9
       }
 
-      counts: List<Int> = [run.additions, run.multiplications, run.negations]
-      expect reported_counts(source) == [counts.sum()] + counts
-      expect run.unread.is_empty()
+      expect_cost_as_reported(source, run)
     }
   }
 }
@@ -127,9 +139,7 @@ test "any fixed-point routine keeps to its widths, its error and its cost" (
     model_error = 1e-13 * F64(1 << sample_bits)
     for row, answer in answers { expect error_in(run, row, answer) <= reported + model_error }
 
-    counts: List<Int> = [run.additions, run.multiplications, run.negations]
-    expect reported_counts(source) == [counts.sum()] + counts
-    expect run.unread.is_empty()
+    expect_cost_as_reported(source, run)
     expect source.contains("static inline") == (run.multiplications > 0)
   }
 }
@@ -170,9 +180,7 @@ test "in place, any routine leaves the same channels, and changes nothing after 
     run = printed.run(in_place, before)
     expect run.variables.filter((name, _) => not name.starts_with("t")) == expected
 
-    counts: List<Int> = [run.additions, run.multiplications, run.negations]
-    expect reported_counts(in_place) == [counts.sum()] + counts
-    expect run.unread.is_empty()
+    expect_cost_as_reported(in_place, run)
   }
 }
 
@@ -320,7 +328,7 @@ test "no right rule gets a formula refused, and any that's passed over is named"
     "A({c}, 1) * diag(1, 1, {phase}, 1)",
     "diag(1, 1, {phase}, 1) * A({c}, 1)",
   )
-  source = source_with_rules(formula, rules_for(routes), if has_one_try { 1 } else { 9 })
+  source = source_for(formula, rules: rules_for(routes), max_tries: if has_one_try { 1 } else { 9 })
   expect source.contains("equals the direct matrix on 8 unit inputs")
 
   passed_over = source.lines().filter(line => line.contains("passed over for"))
@@ -360,14 +368,6 @@ test "a breakdown isn't passed over if the work that's in the way is for other c
   expect not source_for("F(13) * diag([w(2^27, j) for j in 0..12])", channels: "0").contains("over")
 }
 
-fn source_within(formula: Str, terms: Size, terms_per_step: Size) -> Text {
-  var library = Library()
-  library.add_standard_rules()
-  work_limit = WorkLimit { terms, terms_per_step }
-  request = Request { formula, channels: none, samples: :real, max_tries: 1, name: "f", work_limit }
-  source_file(request, library)
-}
-
 // With one try, the routine is by the first rule that applies. That's Rader's from size 13 on.
 test "whatever the gains, Rader's rule is passed over when its check is too much work" (seed: u32) {
   var rng = random.new(seed)
@@ -376,11 +376,19 @@ test "whatever the gains, Rader's rule is passed over when its check is too much
   gains = "diag([{gain} for j in 0..{size - 1}])"
   formula = ["F({size}) * {gains}", "{gains} * F({size})"][rng.below(2)]
 
-  unhurried = source_within(formula, 1 << 40, 0)
-  expect not unhurried.contains("passed over")
-  expect source_within(formula, 0, 1 << 20) == unhurried
+  unhurried = source_for(formula, :real, max_tries: 1, work_limit: WorkLimit {
+    terms: 1 << 40,
+    terms_per_step: 0,
+  })
 
-  hurried = source_within(formula, 0, 0)
+  expect not unhurried.contains("passed over")
+  expect source_for(formula, :real, max_tries: 1, work_limit: WorkLimit {
+    terms: 0,
+    terms_per_step: 1 << 20,
+  }) == unhurried
+
+  hurried =
+    source_for(formula, :real, max_tries: 1, work_limit: WorkLimit { terms: 0, terms_per_step: 0 })
   if size < 13 {
     expect hurried == unhurried
   } else {
