@@ -10,13 +10,13 @@ fn Evaluator.show(self, shown: Value) -> Text {
   }
 }
 
-fn evaluator_with(rules: Str) -> Evaluator {
+pub fn evaluator_with(rules: Str) -> Evaluator {
   var library = Library()
   library.add("r", rules)
   Evaluator(library)
 }
 
-fn result(text: Str, rules: Str = "") -> Text {
+pub fn result(text: Str, rules: Str = "") -> Text {
   var evaluator = evaluator_with(rules)
   expression = parser.parse_formula("f", text)
   found = evaluator.evaluate(expression, []) catch mistake { return "{mistake}" }
@@ -89,7 +89,7 @@ expect result("T(4, 2)") == result("diag(1, 1, 1, -i)")
 expect result("A * A", "transform A = diag(3)") == "matrix([[9]])"
 expect result("A(0)", "transform A(n) = diag(1 / n)") == "f:1:1: in A(0): r:1:25: division by zero"
 
-fn breakdowns(text: Str, rules: Str) -> List<Text> {
+pub fn breakdowns(text: Str, rules: Str) -> List<Text> {
   var evaluator = evaluator_with(rules)
   _ = evaluator.formula(parser.parse_formula("f", text))
   evaluator.transforms.map(transform => {
@@ -151,21 +151,6 @@ expect result("F(2)", "rule lazy: F(n) => I(n)")
 
 expect result("F(2)", "rule big: F(n) => I(3)")
   == "f:1:1: in F(2): r:1:6: rule big is wrong: its matrix is 3x3 and not 2x2"
-
-test "a breakdown that's beyond the limit on orders is passed over, and the others go on" {
-  rules = """
-    transform A = diag(w(2^30, 1))
-    transform Turned(k) = diag(w(2^30, 1)) * diag(w(k, 1))
-    rule same: Turned(k) => diag(w(2^30, 1)) * diag(w(k, 1))
-    rule turn: A for k in [3, 4] => diag(w(k, -1)) * Turned(k)
-    """
-  var evaluator = evaluator_with(rules)
-  _ = evaluator.formula(parser.parse_formula("f", "A"))
-  expect evaluator.transforms.last()?.passed_over == ["turn, k = 3"]
-  expect breakdowns("A", rules)
-    == ["Turned(4): same; its definition", "A: turn, k = 4; its definition"]
-  expect result("A", "{rules}\nrule lazy: A => I(1)").contains("rule lazy is wrong")
-}
 
 test "a rule that's slightly wrong in any one entry is refused" {
   (row, column) = (each(0..2), each(0..3))

@@ -300,99 +300,3 @@ test "a permutation that's written as entries doesn't turn a later subtraction r
   formula = "diag(1 - i, -1) * {swap} * {swap} * matrix([[2], [i - 1]])"
   expect reported_counts(source_for(formula)) == [4, 2, 2, 0]
 }
-
-// Right rules for A(c, z), which is diag(c, 1, z, 1). All but the first bring a cube root to z.
-table Route | rule: Str {
-  plain     | "=> diag(c, 1, z, 1)"
-  stages    | "=> diag(c, perm(0, 2, 1) * F(3) / 3 * (F(3) * diag(1, z, 1)))"
-  factors   | "=> diag(c, 1, diag(w(3, -1), 1) * F(2) * F(2) / 2 * diag(w(3, 1), 1) * diag(z, 1))"
-  constant  | "=> diag(c, 1, z * w(3, 1) * w(3, -1), 1)"
-  clause    | "let turned = z * w(3, 1) => diag(c, 1, turned * w(3, -1), 1)"
-  nested    | "=> diag(c, 1, Turned(z) * w(3, -1), 1)"
-}
-
-fn rules_for(routes: [Route]) -> Text {
-  "transform A(c, z) = diag(c, 1, z, 1)\ntransform Turned(z) = diag(z * w(3, 1))\n"
-    + routes.map(route => "rule {route.name}: A(c, z) {route.rule}\n").join("")
-}
-
-test "no right rule gets a formula refused, and any that's passed over is named" (
-  routes: [Route; 2],
-  has_cube_root: Bool,
-  has_one_try: Bool,
-) {
-  (phase, is_near_limit) = each(("w(8, 1)", false), ("w(2^30, 1)", true))
-  c = if has_cube_root { "w(3, 1)" } else { "1" }
-  formula = each(
-    "A({c}, {phase})",
-    "A({c}, 1) * diag(1, 1, {phase}, 1)",
-    "diag(1, 1, {phase}, 1) * A({c}, 1)",
-  )
-  source = source_for(formula, rules: rules_for(routes), max_tries: if has_one_try { 1 } else { 9 })
-  expect source.contains("equals the direct matrix on 8 unit inputs")
-
-  passed_over = source.lines().filter(line => line.contains("passed over for"))
-  expect is_near_limit or passed_over.is_empty()
-  expect passed_over.is_empty() or not source.contains("none left to try")
-  for line in passed_over {
-    expect line.contains("for A(")
-    expect routes.any(route => route != :plain and line.ends_with("rule {route.name}"))
-  }
-
-  // With the phase as its argument, A can't take any of those routes. But factors only merge as a
-  // routine is built, so that route isn't found out if the search stops before it.
-  if is_near_limit and not formula.contains("diag") {
-    is_unreached = has_one_try and routes[0] == :plain and routes[1] == :factors
-    expect passed_over.size == if is_unreached { 0 } else { routes.count(route => route != :plain) }
-    for route in routes {
-      expect route == :plain or is_unreached or source.contains("): rule {route.name}\n")
-    }
-  }
-}
-
-test "only the breakdown that's in the way is passed over" {
-  mixer = "F(13) * diag([w(2^27, j) for j in 0..12])"
-  source = source_for(each("diag({mixer}, F(17))", "diag(F(17), {mixer})"))
-  expect source.contains("//   F(17) by rader\n")
-  expect source.lines().filter(line => line.contains("passed over for"))
-    == ["//   passed over for F(13): rule rader"]
-}
-
-test "a breakdown inside another is passed over alone" {
-  source = source_for("F(26) * diag([w(2^27, j) for j in 0..25])")
-  expect source.contains("//   F(26) by prime_factor, k = 2\n//   F(13) by symmetry\n")
-  expect source.count("passed over for") == 1
-}
-
-test "a breakdown isn't passed over if the work that's in the way is for other channels" {
-  expect not source_for("F(13) * diag([w(2^27, j) for j in 0..12])", channels: "0").contains("over")
-}
-
-// With one try, the routine is by the first rule that applies. That's Rader's from size 13 on.
-test "whatever the gains, Rader's rule is passed over when its check is too much work" (seed: u32) {
-  var rng = random.new(seed)
-  size = [5, 12, 13, 13][rng.below(4)]
-  gain = ["j + 1", "w(8, j)", "1 - re(w(4, j)) / 2", "sqrt(2)"][rng.below(4)]
-  gains = "diag([{gain} for j in 0..{size - 1}])"
-  formula = ["F({size}) * {gains}", "{gains} * F({size})"][rng.below(2)]
-
-  unhurried = source_for(formula, :real, max_tries: 1, work_limit: WorkLimit {
-    terms: 1 << 40,
-    terms_per_step: 0,
-  })
-
-  expect not unhurried.contains("passed over")
-  expect source_for(formula, :real, max_tries: 1, work_limit: WorkLimit {
-    terms: 0,
-    terms_per_step: 1 << 20,
-  }) == unhurried
-
-  hurried =
-    source_for(formula, :real, max_tries: 1, work_limit: WorkLimit { terms: 0, terms_per_step: 0 })
-  if size < 13 {
-    expect hurried == unhurried
-  } else {
-    expect unhurried.contains("F(13) by rader")
-    expect hurried.contains("//   F(13) by symmetry\n//   passed over for F(13): rule rader\n")
-  }
-}

@@ -794,27 +794,3 @@ test "the square root of a large prime can be raised to -1" with scenarios {
     """
   expect run_tool("F(2)*sqrt(100003)^-1 --real") == CommandResult { stdout: expected }
 }
-
-fn mixer(size: Int, bits: Int) -> Text {
-  "F({size}) * diag([w(2^{bits}, 12347 * j) for j in 0..{size - 1}])"
-}
-
-test "a mixer within the limit on orders gets a routine, without Rader's rule" with scenarios {
-  set_time_limit(120s)
-  expect run_tool("'{mixer(19, 24)}'").stdout.lines().first_items(6) == [
-    "// {mixer(19, 24)}: 19 complex samples to 19 channels",
-    "// Cost: 828 operations (432 additions, 396 multiplications, 0 negations)",
-    "// Search: the cheapest of 2 breakdowns, with some passed over",
-    "//   F(19) by symmetry",
-    "//   passed over for F(19): rule rader",
-    "// Check: equals the direct matrix on 38 unit inputs, in exact arithmetic",
-  ]
-}
-
-test "a mixer that's itself beyond the limit on orders is refused" with scenarios {
-  set_time_limit(120s)
-  expect run_tool("'{mixer(19, 30)}'") == CommandResult {
-    exit_code: 1,
-    stderr: "fftgen: a constant needs a root of unity of an order above 2147483647\n",
-  }
-}
