@@ -1,4 +1,5 @@
-// These tests run the real main on a simulated machine.
+// These tests run the real main on a simulated machine. So do those in rule_files.tests,
+// fixed_point.tests, in_place.tests and passing_over.tests.
 import server/scenarios { CommandResult, run_command, start_command }
 
 // Each file is a name and its text.
@@ -8,7 +9,7 @@ pub fn run_tool(arguments: Str, files: [(Str, [u8])] = []) -> CommandResult {
   result
 }
 
-const by_hand =
+pub const by_hand =
   "rule by_hand: F(4) => kron(F(2), I(2)) * diag(1, 1, 1, -i) * kron(I(2), F(2)) * L(4, 2)"
 
 pub const wrong_by_hand = by_hand.replace("-i", "i")
@@ -43,37 +44,6 @@ test "the search starts from the user's rules, and stops at --tries" with scenar
   expect run_tool("F(4) -r good --tries 2", [("good", by_hand)]).stdout.contains(expected)
 }
 
-test "a rule file can have a byte-order mark and CR LF" with scenarios {
-  windows = "\u{feff}# Saved with a byte-order mark.\r\n{by_hand}\r\n"
-  expect run_tool("F(4) -r a", [("a", windows)]) == run_tool("F(4) -r a", [("a", by_hand)])
-}
-
-test "a rule file can use an earlier one's transforms" with scenarios {
-  first = "transform H = matrix([[1, 1], [1, -1]])\n"
-  second = "transform B = kron(H, H)\nrule stages: B => kron(H, I(2)) * kron(I(2), H)\n"
-  expected = """
-    // B: 4 real samples to 1 channel
-    // Cost: 3 operations (3 additions, 0 multiplications, 0 negations)
-    // Search: the cheapest of 1 breakdown, stopped by --tries
-    //   B by stages
-    // Check: equals the direct matrix on 4 unit inputs, in exact arithmetic
-    //   largest error on those in doubles: 0.0e+00
-    void transform(const double *restrict x_re,
-                   double *restrict y_re, double *restrict y_im)
-    \{
-      const double t0 = x_re[0] - x_re[1];
-      const double t1 = x_re[2] - x_re[3];
-      const double t2 = t0 - t1;
-      y_re[0] = t2; y_im[0] = 0.0;  // channel 3
-    }
-
-    """
-  expect run_tool(
-    "B -r a.rules --rules b.rules --no-standard-rules --real --channels 3 --tries 1",
-    [("a.rules", first), ("b.rules", second)],
-  ) == CommandResult { stdout: expected }
-}
-
 test "0 and 1 are recognized by their exact values" with scenarios {
   expected = """
     // diag(1 + w(3, 1) + w(3, 2), sqrt(2) * re(w(8, 1)), 1 + 1e-30): 3 real samples to 3 channels
@@ -97,176 +67,6 @@ test "0 and 1 are recognized by their exact values" with scenarios {
 
 test "a constant that only rounds to -1 is printed as a multiplication" with scenarios {
   expect run_tool("--real -- -diag(1+1e-30)").stdout.contains("t0 = -1.0 * x_re[0];")
-}
-
-test "a refusal says why, and prints no code" with scenarios {
-  (arguments, exit_code, message) = each(
-    ("F(4", 1, "formula:1:4: expected ')'"),
-    ("4", 1, "formula:1:1: expected a matrix, but got 4"),
-    (
-      "F(4) -r bad",
-      1,
-      "formula:1:1: in F(4): bad:1:6: rule by_hand is wrong: row 1, column 1 is -w(4, 1) and not w(4, 1)",
-    ),
-    ("diag(10^-400)", 1, "a constant is too large or too small for a double"),
-    ("F(4) -c 4", 2, "there's no channel 4, as they go from 0 to 3"),
-    ("F(8) --channels 1..3,2", 2, "channel 2 is requested twice"),
-    ("F(4) -r x", 2, "\"x\": no such file or folder"),
-  )
-  expect run_tool(arguments, [("bad", wrong_by_hand)])
-    == CommandResult { exit_code, stderr: "fftgen: {message}\n" }
-}
-
-test "a routine that overflows is refused, though its matrix fits in doubles" with scenarios {
-  expect run_tool("1e-200*F(2)*diag(1e200,1)*F(2)*diag(1e200,1)") == CommandResult {
-    exit_code: 1,
-    stderr: "fftgen: channel 0 overflows in doubles when sample 0 is 1\n",
-  }
-}
-
-test "a bad option is refused" with scenarios {
-  arguments = each("", "F(4) --tries 0", "F(4) --name 4x", "F(4) -c 1 -c 2")
-  expect run_tool(arguments) is CommandResult { exit_code: 2, stdout: "", .. }
-}
-
-test "a reader that goes away ends the tool with 141" with scenarios {
-  scenarios.run(main, autostart: false, () => {
-    process = start_command("F(2)")
-    process.close_output()
-    expect process.wait_for_exit(1m) == 141
-  })
-}
-
-test "a lone CR ends a comment in a rule file" with scenarios {
-  expected = """
-    // A: 2 complex samples to 2 channels
-    // Cost: 6 operations (4 additions, 2 multiplications, 0 negations)
-    // Search: the cheapest of 1 breakdown, with none left to try
-    // Check: equals the direct matrix on 4 unit inputs, in exact arithmetic
-    //   largest error on those in doubles: 0.0e+00
-    void transform(const double *restrict x_re, const double *restrict x_im,
-                   double *restrict y_re, double *restrict y_im)
-    \{
-      const double t0 = 2.0 * x_re[1];
-      const double t1 = x_re[0] + t0;
-      const double t2 = 2.0 * x_im[1];
-      const double t3 = x_im[0] + t2;
-      const double t4 = x_re[0] - t0;
-      const double t5 = x_im[0] - t2;
-      y_re[0] = t1; y_im[0] = t3;  // channel 0
-      y_re[1] = t4; y_im[1] = t5;  // channel 1
-    }
-
-    """
-  expect run_tool("A -r a.rules", [
-    ("a.rules", "transform A = F(2) # first stage\r * diag(1, 2)\r"),
-  ]) == CommandResult { stdout: expected }
-}
-
-test "a lone CR counts as a line, and so does CR LF" with scenarios {
-  expect run_tool("A -r a.rules", [
-    ("a.rules", "# one\r\n# two\rtransform A = F(2)\n# four\r * Missing(2)\r"),
-  ]) == CommandResult { exit_code: 1, stderr: "fftgen: a.rules:5:4: Missing isn't defined\n" }
-}
-
-table LineEnding | characters: Str {
-  lf             | "\n"
-  cr_lf          | "\r\n"
-  cr             | "\r"
-}
-
-// Each line is a number for `diag`, or else has nothing, or a mistake.
-table Line  | content: Str {
-  number    | "2,"
-  commented | "3, # 4,"
-  comment   | "# 5,"
-  blank     | " "
-  undefined | "Missing,"
-}
-
-fn diagonal_of(lines: [(Line, LineEnding)]) -> Text {
-  "diag(1, {lines.map(((line, ending)) => "{line.content}{ending.characters}").join("")})"
-}
-
-test "however their lines end, a formula and a rule file give what they do with LF" (
-  lines: [(Line, LineEnding); 4],
-) with scenarios {
-  given = diagonal_of(lines)
-  plain = diagonal_of(lines.map(((line, _)) => (line, LineEnding.lf)))
-  expect run_tool("A -r a.rules", [("a.rules", "transform A = {given}")])
-    == run_tool("A -r a.rules", [("a.rules", "transform A = {plain}")])
-  expect run_tool("'{given}'") == run_tool("'{plain}'")
-}
-
-const quarter_turn = "transform R(z) = diag(1, z)\nrule quarter: R(i) => diag(1, w(4, 3))\n"
-
-test "a rule for R(i) isn't applied to R(2)" with scenarios {
-  expected = """
-    // R(2): 2 complex samples to 2 channels
-    // Cost: 2 operations (0 additions, 2 multiplications, 0 negations)
-    // Search: the cheapest of 1 breakdown, with none left to try
-    // Check: equals the direct matrix on 4 unit inputs, in exact arithmetic
-    //   largest error on those in doubles: 0.0e+00
-    void transform(const double *restrict x_re, const double *restrict x_im,
-                   double *restrict y_re, double *restrict y_im)
-    \{
-      const double t0 = 2.0 * x_re[1];
-      const double t1 = 2.0 * x_im[1];
-      y_re[0] = x_re[0]; y_im[0] = x_im[0];  // channel 0
-      y_re[1] = t0; y_im[1] = t1;  // channel 1
-    }
-
-    """
-  expect run_tool("R(2) -r a.rules", [("a.rules", quarter_turn)])
-    == CommandResult { stdout: expected }
-}
-
-test "a rule for R(i) is applied to R(i)" with scenarios {
-  expected = """
-    // diag(R(i), R(3)): 4 complex samples to 4 channels
-    // Cost: 3 operations (0 additions, 2 multiplications, 1 negation)
-    // Search: the cheapest of 2 breakdowns, with none left to try
-    //   R(-w(4, 1)) by quarter
-    // Check: equals the direct matrix on 8 unit inputs, in exact arithmetic
-    //   largest error on those in doubles: 0.0e+00
-    void transform(const double *restrict x_re, const double *restrict x_im,
-                   double *restrict y_re, double *restrict y_im)
-    \{
-      const double t0 = -x_im[1];
-      const double t1 = 3.0 * x_re[3];
-      const double t2 = 3.0 * x_im[3];
-      y_re[0] = x_re[0]; y_im[0] = x_im[0];  // channel 0
-      y_re[1] = t0; y_im[1] = x_re[1];  // channel 1
-      y_re[2] = x_re[2]; y_im[2] = x_im[2];  // channel 2
-      y_re[3] = t1; y_im[3] = t2;  // channel 3
-    }
-
-    """
-  expect run_tool("'diag(R(i), R(3))' -r a.rules", [("a.rules", quarter_turn)])
-    == CommandResult { stdout: expected }
-}
-
-test "a pattern i is a name where the definition's parameter is i" with scenarios {
-  expected = """
-    // S(2): 2 complex samples to 2 channels
-    // Cost: 2 operations (0 additions, 2 multiplications, 0 negations)
-    // Search: the cheapest of 2 breakdowns, with none left to try
-    //   S(2) by same
-    // Check: equals the direct matrix on 4 unit inputs, in exact arithmetic
-    //   largest error on those in doubles: 0.0e+00
-    void transform(const double *restrict x_re, const double *restrict x_im,
-                   double *restrict y_re, double *restrict y_im)
-    \{
-      const double t0 = 2.0 * x_re[1];
-      const double t1 = 2.0 * x_im[1];
-      y_re[0] = x_re[0]; y_im[0] = x_im[0];  // channel 0
-      y_re[1] = t0; y_im[1] = t1;  // channel 1
-    }
-
-    """
-  expect run_tool("S(2) -r a.rules", [
-    ("a.rules", "transform S(i) = diag(1, i)\nrule same: S(i) => diag(1, i)\n"),
-  ]) == CommandResult { stdout: expected }
 }
 
 test "a formula can be divided by the square root of a large number" with scenarios {
@@ -334,4 +134,42 @@ test "the square root of a large prime can be raised to -1" with scenarios {
 
     """
   expect run_tool("F(2)*sqrt(100003)^-1 --real") == CommandResult { stdout: expected }
+}
+
+test "a refusal says why, and prints no code" with scenarios {
+  (arguments, exit_code, message) = each(
+    ("F(4", 1, "formula:1:4: expected ')'"),
+    ("4", 1, "formula:1:1: expected a matrix, but got 4"),
+    (
+      "F(4) -r bad",
+      1,
+      "formula:1:1: in F(4): bad:1:6: rule by_hand is wrong: row 1, column 1 is -w(4, 1) and not w(4, 1)",
+    ),
+    ("diag(10^-400)", 1, "a constant is too large or too small for a double"),
+    ("F(4) -c 4", 2, "there's no channel 4, as they go from 0 to 3"),
+    ("F(8) --channels 1..3,2", 2, "channel 2 is requested twice"),
+    ("F(4) -r x", 2, "\"x\": no such file or folder"),
+  )
+  expect run_tool(arguments, [("bad", wrong_by_hand)])
+    == CommandResult { exit_code, stderr: "fftgen: {message}\n" }
+}
+
+test "a routine that overflows is refused, though its matrix fits in doubles" with scenarios {
+  expect run_tool("1e-200*F(2)*diag(1e200,1)*F(2)*diag(1e200,1)") == CommandResult {
+    exit_code: 1,
+    stderr: "fftgen: channel 0 overflows in doubles when sample 0 is 1\n",
+  }
+}
+
+test "a bad option is refused" with scenarios {
+  arguments = each("", "F(4) --tries 0", "F(4) --name 4x", "F(4) -c 1 -c 2")
+  expect run_tool(arguments) is CommandResult { exit_code: 2, stdout: "", .. }
+}
+
+test "a reader that goes away ends the tool with 141" with scenarios {
+  scenarios.run(main, autostart: false, () => {
+    process = start_command("F(2)")
+    process.close_output()
+    expect process.wait_for_exit(1m) == 141
+  })
 }
