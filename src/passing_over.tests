@@ -173,6 +173,10 @@ test "a breakdown isn't passed over if the work that's in the way is for other c
 // The limit on work.
 
 // With one try, the routine is by the first rule that applies. That's Rader's from size 13 on.
+fn first_try_within(formula: Str, terms: Size, terms_per_step: Size) -> Text {
+  source_for(formula, :real, max_tries: 1, work_limit: WorkLimit { terms, terms_per_step })
+}
+
 test "whatever the gains, Rader's rule is passed over when its check is too much work" (seed: u32) {
   var rng = random.new(seed)
   size = [5, 12, 13, 13][rng.below(4)]
@@ -180,19 +184,11 @@ test "whatever the gains, Rader's rule is passed over when its check is too much
   gains = "diag([{gain} for j in 0..{size - 1}])"
   formula = ["F({size}) * {gains}", "{gains} * F({size})"][rng.below(2)]
 
-  unhurried = source_for(formula, :real, max_tries: 1, work_limit: WorkLimit {
-    terms: 1 << 40,
-    terms_per_step: 0,
-  })
-
+  unhurried = first_try_within(formula, 1 << 40, 0)
   expect not unhurried.contains("passed over")
-  expect source_for(formula, :real, max_tries: 1, work_limit: WorkLimit {
-    terms: 0,
-    terms_per_step: 1 << 20,
-  }) == unhurried
+  expect first_try_within(formula, 0, 1 << 20) == unhurried
 
-  hurried =
-    source_for(formula, :real, max_tries: 1, work_limit: WorkLimit { terms: 0, terms_per_step: 0 })
+  hurried = first_try_within(formula, 0, 0)
   if size < 13 {
     expect hurried == unhurried
   } else {
