@@ -1,4 +1,5 @@
 // These tests go from a formula's text to the printed text, and judge only that.
+import printf
 import random
 import ./exact
 import ./formulas { Number }
