@@ -32,11 +32,19 @@ pub ConstantOutOfRange is Shown {
   fn text(self) -> LogLine { "a constant is too large or too small for a double" }
 }
 
-// Fails just when writing the routine in doubles would.
+// This comes before `function`, in fixed point too, so that what's refused in doubles is refused
+// there for the same reason.
 pub fn check_constants(routine: Routine, constants: Constants) {
   for step in routine.steps {
-    if step is :multiply(factor, _) { _ = literal(factor, constants) }
+    if step is :multiply(factor, _) and not fits_in_double(factor, constants) {
+      fail ConstantOutOfRange {}
+    }
   }
+}
+
+fn fits_in_double(factor: Real, constants: Constants) -> Bool {
+  rounded = constants.rounded(factor)
+  rounded != 0.0 and rounded.is_finite()
 }
 
 // Returns what has to come before the function.
@@ -74,19 +82,15 @@ pub fn function(
   spec top = if placement == :in_place { 2 } else { 3 }
 
   // The body has the routine's counts, if you count them from its text.
-  claim if succeeds {
-    result.size > top and has_counts(result[top..], routine.counts())
-  }
+  claim result.size > top and has_counts(result[top..], routine.counts())
 
   // Line n of the body assigns temporary n, by step n.
-  claim if succeeds {
-    every number, step in routine.steps {
-      assigns(result[top + number], number, step, name, scaling)
-    }
+  claim every number, step in routine.steps {
+    assigns(result[top + number], number, step, name, scaling)
   }
 
   // Any copies assign the next temporaries. Then the outputs are stored, and that's all.
-  claim if succeeds {
+  claim {
     planned = stores_for(routine, placement)
     first_store = top + routine.steps.size + planned.copies.size
     result.size == first_store + routine.outputs.size + 1
@@ -174,10 +178,10 @@ fn assignment(
   constants: Constants,
   scaling: Scaling?,
 ) -> Text {
-  claim if succeeds { assigns(result, number, step, name, scaling) }
-  claim if succeeds { adds(result) == (step is :add(_, _) | :subtract(_, _)) }
-  claim if succeeds { multiplies(result) == (step is :multiply(_, _)) }
-  claim if succeeds { negates(result) == (step is :negate(_)) }
+  claim assigns(result, number, step, name, scaling)
+  claim adds(result) == (step is :add(_, _) | :subtract(_, _))
+  claim multiplies(result) == (step is :multiply(_, _))
+  claim negates(result) == (step is :negate(_))
 
   value = arithmetic(step, name, constants, scaling)
   fixed = scaling else return "  const double t{number} = {value};"
@@ -224,8 +228,8 @@ fn operand(source: Operand, scaling: Scaling?) -> Text {
 
 // Writes the shortest decimal that reads back as the nearest double.
 fn literal(factor: Real, constants: Constants) -> Text {
-  rounded = constants.rounded(factor)
-  if rounded == 0.0 or not rounded.is_finite() { fail ConstantOutOfRange {} }
-  text = "{rounded}"
+  require fits_in_double(factor, constants)
+
+  text = "{constants.rounded(factor)}"
   if text.has('.') or text.has('e') { text } else { "{text}.0" }
 }

@@ -11,6 +11,7 @@ fn power_of_ten(exponent: i32, edit constants: Constants) -> Real {
 fn written(exponent: i32) -> Text {
   var constants = Constants()
   factor = power_of_ten(exponent, edit constants)
+  check_constants(each_kind_of_step(factor), constants)
   literal(factor, constants)
 }
 

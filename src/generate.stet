@@ -79,6 +79,7 @@ pub fn source_file(request: Request, take library: Library) -> Text {
   effort = Effort { max_tries: request.max_tries, work_limit: request.work_limit }
   checked = passing_over.checked_routine(problem, effort, evaluator.constants)
   routine = checked.outcome.routine
+  c_code.check_constants(routine, checked.constants)
   conversion = in_fixed_point(request.fixed, routine, problem, checked.constants)
 
   comments = report.lines(request.formula, problem, checked, conversion)
@@ -97,9 +98,6 @@ fn in_fixed_point(
   constants: Constants,
 ) -> Conversion? {
   goal = try fixed
-
-  // What's refused in doubles is refused here too, for the same reason.
-  c_code.check_constants(routine, constants)
   fixed_point.convert(goal, routine, Reference(problem, constants), constants)
 }
 
