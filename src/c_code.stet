@@ -1,14 +1,12 @@
 // Writes a routine as a C function, with one operation on each line.
-//
-// A routine with a scaling is written in fixed point, and one without in doubles.
 import ./builder { Samples }
 import ./constants { Constants, Real }
 import ./routine { Counts, Input, Operand, Output, Routine, Step }
-import ./precision { SampleBits }
+import ./precision { Precision, SampleBits }
 import ./scaling { Scaling, multiplier_for }
 import ./storing { Placement, stores_for }
 
-part c_reading
+part c_format, c_reading
 
 pub type FunctionName = Text where is_identifier(it), "has to be a C identifier, and not a keyword"
 
@@ -47,31 +45,13 @@ fn fits_in_double(factor: Real, constants: Constants) -> Bool {
   rounded != 0.0 and rounded.is_finite()
 }
 
-// Returns what has to come before the function.
-pub fn preamble(name: FunctionName, routine: Routine, scaling: Scaling?) -> List<Text> {
-  fixed = scaling else return []
-  var lines: List<Text> = ["#include <stdint.h>"]
-  if routine.counts().multiplications > 0 {
-    (half, bits) = (fixed.precision.half(), fixed.precision.fraction_bits)
-    lines.append([
-      "static inline int32_t {name}_times(int64_t k, int32_t x)",
-      "\{",
-      "  const int64_t p = k * x;",
-      "  return (int32_t)((p + {half} - (p < 0)) >> {bits});",
-      "}",
-    ])
-  }
-
-  lines
-}
-
 pub fn function(
   name: FunctionName,
   routine: Routine,
   channels: [Size],
   samples: Samples,
   constants: Constants,
-  scaling: Scaling?,
+  format: Format,
   placement: Placement = :separate,
 ) -> List<Text> {
   require channels.size == routine.outputs.size
@@ -86,7 +66,7 @@ pub fn function(
 
   // Line n of the body assigns temporary n, by step n.
   claim every number, step in routine.steps {
-    assigns(result[top + number], number, step, name, scaling)
+    assigns(result[top + number], number, step, name, format)
   }
 
   // Any copies assign the next temporaries. Then the outputs are stored, and that's all.
@@ -96,10 +76,10 @@ pub fn function(
     result.size == first_store + routine.outputs.size + 1
       and (every at, input in planned.copies {
         number = routine.steps.size + at
-        copies(result[top + number], number, input, scaling)
+        copies(result[top + number], number, input, format)
       })
       and every at, output in planned.outputs {
-        stores(result[first_store + at], at, output, channels[at], scaling, placement)
+        stores(result[first_store + at], at, output, channels[at], format, placement)
       }
   }
 
@@ -107,7 +87,7 @@ pub fn function(
   for number, step in routine.steps {
     invariant step_lines.size == number
     invariant every done in 0..number {
-      assigns(step_lines[done], done, routine.steps[done], name, scaling)
+      assigns(step_lines[done], done, routine.steps[done], name, format)
     }
 
     invariant step_lines.count(line => adds(line))
@@ -117,17 +97,17 @@ pub fn function(
     invariant step_lines.count(line => negates(line))
       == routine.steps[..number].count(done => done is :negate(_))
 
-    step_lines.push(assignment(number, step, name, constants, scaling))
+    step_lines.push(assignment(number, step, name, constants, format))
   }
 
   prove has_counts(step_lines, routine.counts())
   ending = stores_for(routine, placement)
   copy_lines = List.filled_by(ending.copies.size, at => {
-    sample_copy(routine.steps.size + at, ending.copies[at], scaling)
+    sample_copy(routine.steps.size + at, ending.copies[at], format)
   })
 
   store_lines = List.filled_by(ending.outputs.size, at => {
-    store(at, ending.outputs[at], channels[at], scaling, placement)
+    store(at, ending.outputs[at], channels[at], format, placement)
   })
 
   spec free = Counts { additions: 0, multiplications: 0, negations: 0 }
@@ -135,21 +115,16 @@ pub fn function(
   prove not adds("}") and not multiplies("}") and not negates("}")
   body = step_lines + copy_lines + store_lines + ["}"]
   prove has_counts(body, routine.counts())
-  heading(name, samples, scaling, placement) + ["\{"] + body
+  heading(name, samples, format, placement) + ["\{"] + body
 }
 
 fn heading(
   name: FunctionName,
   samples: Samples,
-  scaling: Scaling?,
+  format: Format,
   placement: Placement,
 ) -> List<Text> {
-  (x_type, y_type) = if scaling is some(fixed) {
-    (sample_type(fixed.precision.sample_bits), "int32_t")
-  } else {
-    ("double", "double")
-  }
-
+  Spelling { sample_type: x_type, value_type: y_type, .. } = format.spelling()
   if placement == :in_place {
     return ["void {name}({y_type} *restrict x_re, {y_type} *restrict x_im)"]
   }
@@ -165,71 +140,55 @@ fn heading(
   ]
 }
 
-table sample_type(bits: SampleBits) -> Str {
-  2..=8  => "int8_t"
-  9..=16 => "int16_t"
-  else   => "int32_t"
-}
-
 fn assignment(
   number: Size,
   step: Step,
   name: FunctionName,
   constants: Constants,
-  scaling: Scaling?,
+  format: Format,
 ) -> Text {
-  claim assigns(result, number, step, name, scaling)
+  claim assigns(result, number, step, name, format)
   claim adds(result) == (step is :add(_, _) | :subtract(_, _))
   claim multiplies(result) == (step is :multiply(_, _))
   claim negates(result) == (step is :negate(_))
 
-  value = arithmetic(step, name, constants, scaling)
-  fixed = scaling else return "  const double t{number} = {value};"
-  "  const int32_t t{number} = {value};  // {fixed.widths[number]}-bit"
+  declaration(number, arithmetic(step, name, constants, format), :step, format)
 }
 
-fn sample_copy(number: Size, input: Input, scaling: Scaling?) -> Text {
-  claim copies(result, number, input, scaling)
+fn sample_copy(number: Size, input: Input, format: Format) -> Text {
+  claim copies(result, number, input, format)
   claim not adds(result) and not multiplies(result) and not negates(result)
 
-  value = operand(:input(input), scaling)
-  fixed = scaling else return "  const double t{number} = {value};"
-  "  const int32_t t{number} = {value};  // {fixed.precision.sample_bits}-bit"
+  declaration(number, operand(:input(input), format), :sample_copy, format)
 }
 
-fn store(at: Size, output: Output, channel: Size, scaling: Scaling?, placement: Placement) -> Text {
-  claim stores(result, at, output, channel, scaling, placement)
+fn declaration(number: Size, value: Str, origin: Origin, format: Format) -> Text {
+  "  const {format.spelling().value_type} t{number} = {value};{format.width_comment(number, origin)}"
+}
+
+fn store(at: Size, output: Output, channel: Size, format: Format, placement: Placement) -> Text {
+  claim stores(result, at, output, channel, format, placement)
   claim not adds(result) and not multiplies(result) and not negates(result)
 
-  (re, im) = (operand(output.re, scaling), operand(output.im, scaling))
+  (re, im) = (operand(output.re, format), operand(output.im, format))
   "  {placement.arrays}_re[{at}] = {re}; {placement.arrays}_im[{at}] = {im};  // channel {channel}"
 }
 
-fn arithmetic(step: Step, name: FunctionName, constants: Constants, scaling: Scaling?) -> Text {
+fn arithmetic(step: Step, name: FunctionName, constants: Constants, format: Format) -> Text {
   match step {
-    :add(left, right) => "{operand(left, scaling)} + {operand(right, scaling)}"
-    :subtract(left, right) => "{operand(left, scaling)} - {operand(right, scaling)}"
-    :multiply(factor, right) if scaling is some(fixed) =>
-      "{name}_times({multiplier_for(factor, fixed.multipliers)}, {operand(right, scaling)})"
-    :multiply(factor, right) => "{literal(factor, constants)} * {operand(right, scaling)}"
-    :negate(right) => "-{operand(right, scaling)}"
+    :add(left, right) => "{operand(left, format)} + {operand(right, format)}"
+    :subtract(left, right) => "{operand(left, format)} - {operand(right, format)}"
+    :multiply(factor, right) => format.product(factor, operand(right, format), name, constants)
+    :negate(right) => "-{operand(right, format)}"
   }
 }
 
-fn operand(source: Operand, scaling: Scaling?) -> Text {
-  claim result == name_of(source, scaling)
+fn operand(source: Operand, format: Format) -> Text {
+  claim result == name_of(source, format)
 
   match source {
     :input(input) => "x_{input.part.name}[{input.sample}]"
     :temporary(number) => "t{number}"
-    :zero => if scaling is none { "0.0" } else { "0" }
+    :zero => format.spelling().zero
   }
-}
-
-// Writes the shortest decimal that reads back as the nearest double.
-fn literal(factor: Real, constants: Constants) -> Text {
-  require fits_in_double(factor, constants)
-
-  text = "{constants.rounded(factor)}"
-  if text.has('.') or text.has('e') { text } else { "{text}.0" }
 }

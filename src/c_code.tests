@@ -38,8 +38,8 @@ fn each_kind_of_step(factor: Real) -> Routine {
 test "each kind of step and operand" {
   var constants = Constants()
   routine = each_kind_of_step(power_of_ten(1, edit constants).negated())
-  expect preamble("f", routine, none).is_empty()
-  expect function("f", routine, [7], :real, constants, none).join("\n") == """
+  expect Format.doubles.preamble("f", routine).is_empty()
+  expect function("f", routine, [7], :real, constants, :doubles).join("\n") == """
     void f(const double *restrict x_re,
            double *restrict y_re, double *restrict y_im)
     \{
@@ -56,13 +56,13 @@ test "each kind of step and operand in fixed point" {
   var constants = Constants()
   factor = power_of_ten(1, edit constants).negated()
   routine = each_kind_of_step(factor)
-  scaling = Scaling {
+  format = Format.fixed_point(Scaling {
     precision: Precision { sample_bits: 9, fraction_bits: 3 },
     multipliers: Map.of_pairs([(factor, Integer.from_int(-80))]),
     widths: [13, 14, 15, 16],
-  }
+  })
 
-  lines = preamble("f", routine, scaling) + function("f", routine, [7], :real, constants, scaling)
+  lines = format.preamble("f", routine) + function("f", routine, [7], :real, constants, format)
   expect lines.join("\n") == """
     #include <stdint.h>
     static inline int32_t f_times(int64_t k, int32_t x)
@@ -80,13 +80,13 @@ test "each kind of step and operand in fixed point" {
       y_re[0] = t3; y_im[0] = 0;  // channel 7
     }
     """
-  expect preamble("f", Routine([], []), scaling) == ["#include <stdint.h>"]
+  expect format.preamble("f", Routine([], [])) == ["#include <stdint.h>"]
 }
 
 test "in place, a copy is the next temporary, and is as wide as the samples" {
   (re, im) = (Input { sample: 0, part: :re }, Input { sample: 0, part: :im })
   times_i = Routine([:negate(:input(im))], [Output { re: :temporary(0), im: :input(re) }])
-  expect function("f", times_i, [7], :complex, Constants(), none, :in_place).join("\n") == """
+  expect function("f", times_i, [7], :complex, Constants(), :doubles, :in_place).join("\n") == """
     void f(double *restrict x_re, double *restrict x_im)
     \{
       const double t0 = -x_im[0];
@@ -96,8 +96,8 @@ test "in place, a copy is the next temporary, and is as wide as the samples" {
     """
 
   precision = Precision { sample_bits: 9, fraction_bits: 3 }
-  scaling = Scaling { precision, multipliers: Map(), widths: [10] }
-  expect function("f", times_i, [7], :complex, Constants(), scaling, :in_place).join("\n") == """
+  format = Format.fixed_point(Scaling { precision, multipliers: Map(), widths: [10] })
+  expect function("f", times_i, [7], :complex, Constants(), format, :in_place).join("\n") == """
     void f(int32_t *restrict x_re, int32_t *restrict x_im)
     \{
       const int32_t t0 = -x_im[0];  // 10-bit

@@ -22,11 +22,11 @@ pub spec fn has_counts(lines: [Text], counts: Counts) -> Bool {
 }
 
 // This leaves out how a double is written.
-pub spec fn assigns(line: [u8], number: Int, step: Step, name: [u8], scaling: Scaling?) -> Bool {
+pub spec fn assigns(line: [u8], number: Int, step: Step, name: [u8], format: Format) -> Bool {
   opaque
-  (left, right) = (name_of(step.operands().0, scaling), name_of(step.operands().1, scaling))
+  (left, right) = (name_of(step.operands().0, format), name_of(step.operands().1, format))
   var start = "  const double t" + signed_decimal(number) + " = ", end: [u8] = ";"
-  if scaling is some(fixed) {
+  if format is :fixed_point(fixed) {
     width = fixed.widths.get(number) else return false
     start = "  const int32_t t" + signed_decimal(number) + " = "
     end = ";  // " + signed_decimal(width) + "-bit"
@@ -36,17 +36,18 @@ pub spec fn assigns(line: [u8], number: Int, step: Step, name: [u8], scaling: Sc
     :add(_, _) => line == start + left + " + " + right + end
     :subtract(_, _) => line == start + left + " - " + right + end
     :negate(_) => line == start + "-" + right + end
-    :multiply(factor, _) if scaling is some(fixed) => fixed.multipliers.get(factor) is some(k)
+    :multiply(factor, _) if format is :fixed_point(fixed) => fixed.multipliers.get(factor)
+        is some(k)
       and line == start + name + "_times(" + signed_decimal(k.value()) + ", " + right + ")" + end
     :multiply(_, _) => line.starts_with(start) and line.ends_with(" * " + right + end)
   }
 }
 
 // In fixed point, a copy is as wide as the samples are.
-pub spec fn copies(line: [u8], number: Int, input: Input, scaling: Scaling?) -> Bool {
+pub spec fn copies(line: [u8], number: Int, input: Input, format: Format) -> Bool {
   opaque
-  statement = "t" + signed_decimal(number) + " = " + name_of(:input(input), scaling) + ";"
-  fixed = scaling else return line == "  const double " + statement
+  statement = "t" + signed_decimal(number) + " = " + name_of(:input(input), format) + ";"
+  :fixed_point(fixed) = format else return line == "  const double " + statement
   width = signed_decimal(fixed.precision.sample_bits)
   line == "  const int32_t " + statement + "  // " + width + "-bit"
 }
@@ -56,17 +57,17 @@ pub spec fn stores(
   at: Int,
   output: Output,
   channel: Int,
-  scaling: Scaling?,
+  format: Format,
   placement: Placement,
 ) -> Bool {
   opaque
   arrays: [u8] = if placement == :in_place { "x" } else { "y" }
-  re = arrays + "_re[" + signed_decimal(at) + "] = " + name_of(output.re, scaling)
-  im = arrays + "_im[" + signed_decimal(at) + "] = " + name_of(output.im, scaling)
+  re = arrays + "_re[" + signed_decimal(at) + "] = " + name_of(output.re, format)
+  im = arrays + "_im[" + signed_decimal(at) + "] = " + name_of(output.im, format)
   line == "  " + re + "; " + im + ";  // channel " + signed_decimal(channel)
 }
 
-spec fn name_of(source: Operand, scaling: Scaling?) -> [u8] {
+spec fn name_of(source: Operand, format: Format) -> [u8] {
   claim not result.has('+') and not result.has('-') and not result.has('*') and result.size > 0
   claim not result.has('(') and not result.has('/')
 
@@ -74,7 +75,7 @@ spec fn name_of(source: Operand, scaling: Scaling?) -> [u8] {
     :input(input) if input.part == :re => "x_re[" + signed_decimal(input.sample) + "]"
     :input(input) => "x_im[" + signed_decimal(input.sample) + "]"
     :temporary(number) => "t" + signed_decimal(number)
-    :zero if scaling is none => "0.0"
+    :zero if format is :doubles => "0.0"
     :zero => "0"
   }
 }

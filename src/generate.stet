@@ -1,7 +1,7 @@
 // The whole job, from a formula's text to a checked routine and its report.
 import ./accuracy { Reference }
 import ./builder { Samples }
-import ./c_code { FunctionName }
+import ./c_code { Format, FunctionName }
 import ./channels
 import ./check
 import ./constants { Constants }
@@ -45,22 +45,22 @@ pub fn source_file(request: Request, take library: Library) -> Text {
   claim before c_code.function(_, written, _, _, _, _, _) { written.uses_every_step() }
 
   // With --fixed, a routine is only written out with widths that hold for samples of that size.
-  claim before c_code.function(_, written, _, _, _, scaled, _) {
+  claim before c_code.function(_, written, _, _, _, written_as, _) {
     if request.fixed is some(goal) {
-      scaled is some(used)
+      written_as is :fixed_point(used)
         and used.is_safe_for(written)
         and used.precision.sample_bits == goal.sample_bits
     } else {
-      scaled is none
+      written_as is :doubles
     }
   }
 
   // The file is a report and then the code, and the report has the counts of that code's routine.
   claim if succeeds {
-    any c_code.function(name, written, _, _, _, scaled, _) returned lines {
+    any c_code.function(name, written, _, _, _, written_as, _) returned lines {
       any listing(comments, listed) returned text {
         result == text
-          and listed == c_code.preamble(name, written, scaled) + lines
+          and listed == written_as.preamble(name, written) + lines
           and comments.get(1) is some(cost)
           and report.states(cost, written.counts())
       }
@@ -83,12 +83,12 @@ pub fn source_file(request: Request, take library: Library) -> Text {
   conversion = in_fixed_point(request.fixed, routine, problem, checked.constants)
 
   comments = report.lines(request.formula, problem, checked, conversion)
-  scaling = conversion?.scaling
+  format: Format = if conversion is some(fixed) { :fixed_point(fixed.scaling) } else { :doubles }
   code = c_code.function(
-    request.name, routine, problem.channels, problem.samples, checked.constants, scaling,
+    request.name, routine, problem.channels, problem.samples, checked.constants, format,
     request.placement,
   )
-  listing(comments, c_code.preamble(request.name, routine, scaling) + code)
+  listing(comments, format.preamble(request.name, routine) + code)
 }
 
 fn in_fixed_point(
