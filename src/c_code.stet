@@ -23,6 +23,14 @@ fn is_identifier(name: Str) -> Bool {
     and not keywords.words().has(name)
 }
 
+// What the function's caller sees. `channels` has the channel that each output is.
+pub data Interface {
+  name: FunctionName,
+  samples: Samples,
+  channels: List<Size>,
+  placement: Placement,
+}
+
 // A constant would be printed as zero or infinity, though it's neither.
 pub data ConstantOutOfRange {}
 
@@ -46,32 +54,29 @@ fn fits_in_double(factor: Real, constants: Constants) -> Bool {
 }
 
 pub fn function(
-  name: FunctionName,
+  interface: Interface,
   routine: Routine,
-  channels: [Size],
-  samples: Samples,
   constants: Constants,
   format: Format,
-  placement: Placement = :separate,
 ) -> List<Text> {
-  require channels.size == routine.outputs.size
+  require interface.channels.size == routine.outputs.size
 
   // The comparison takes x_im to be zero for real samples, but in place it can hold anything.
-  require samples == :complex or not routine.reads_imaginary_part()
+  require interface.samples == :complex or not routine.reads_imaginary_part()
 
-  spec top = if placement == :in_place { 2 } else { 3 }
+  spec top = if interface.placement == :in_place { 2 } else { 3 }
 
   // The body has the routine's counts, if you count them from its text.
   claim result.size > top and has_counts(result[top..], routine.counts())
 
   // Line n of the body assigns temporary n, by step n.
   claim every number, step in routine.steps {
-    assigns(result[top + number], number, step, name, format)
+    assigns(result[top + number], number, step, interface.name, format)
   }
 
   // Any copies assign the next temporaries. Then the outputs are stored, and that's all.
   claim {
-    planned = stores_for(routine, placement)
+    planned = stores_for(routine, interface.placement)
     first_store = top + routine.steps.size + planned.copies.size
     result.size == first_store + routine.outputs.size + 1
       and (every at, input in planned.copies {
@@ -79,10 +84,18 @@ pub fn function(
         copies(result[top + number], number, input, format)
       })
       and every at, output in planned.outputs {
-        stores(result[first_store + at], at, output, channels[at], format, placement)
+        stores(
+          result[first_store + at],
+          at,
+          output,
+          interface.channels[at],
+          format,
+          interface.placement,
+        )
       }
   }
 
+  Interface { name, channels, placement, .. } = interface
   var step_lines = List<Text>()
   for number, step in routine.steps {
     invariant step_lines.size == number
@@ -115,15 +128,11 @@ pub fn function(
   prove not adds("}") and not multiplies("}") and not negates("}")
   body = step_lines + copy_lines + store_lines + ["}"]
   prove has_counts(body, routine.counts())
-  heading(name, samples, format, placement) + ["\{"] + body
+  heading(interface, format) + ["\{"] + body
 }
 
-fn heading(
-  name: FunctionName,
-  samples: Samples,
-  format: Format,
-  placement: Placement,
-) -> List<Text> {
+fn heading(interface: Interface, format: Format) -> List<Text> {
+  Interface { name, samples, placement, .. } = interface
   Spelling { sample_type: x_type, value_type: y_type, .. } = format.spelling()
   if placement == :in_place {
     return ["void {name}({y_type} *restrict x_re, {y_type} *restrict x_im)"]

@@ -24,6 +24,9 @@ expect written(-400) fails ConstantOutOfRange {}
 expect is_identifier("fft_16")
 expect ["", "16", "a-b", "double", "_Bool", "_Complex", "é"].all(name => not is_identifier(name))
 
+const separate = Interface { name: "f", samples: :real, channels: [7], placement: :separate }
+const in_place = Interface { name: "f", samples: :complex, channels: [7], placement: :in_place }
+
 fn each_kind_of_step(factor: Real) -> Routine {
   x: Operand = :input(Input { sample: 3, part: :re })
   steps: List<Step> = [
@@ -39,7 +42,7 @@ test "each kind of step and operand" {
   var constants = Constants()
   routine = each_kind_of_step(power_of_ten(1, edit constants).negated())
   expect Format.doubles.preamble("f", routine).is_empty()
-  expect function("f", routine, [7], :real, constants, :doubles).join("\n") == """
+  expect function(separate, routine, constants, :doubles).join("\n") == """
     void f(const double *restrict x_re,
            double *restrict y_re, double *restrict y_im)
     \{
@@ -62,7 +65,7 @@ test "each kind of step and operand in fixed point" {
     widths: [13, 14, 15, 16],
   })
 
-  lines = format.preamble("f", routine) + function("f", routine, [7], :real, constants, format)
+  lines = format.preamble("f", routine) + function(separate, routine, constants, format)
   expect lines.join("\n") == """
     #include <stdint.h>
     static inline int32_t f_times(int64_t k, int32_t x)
@@ -86,7 +89,7 @@ test "each kind of step and operand in fixed point" {
 test "in place, a copy is the next temporary, and is as wide as the samples" {
   (re, im) = (Input { sample: 0, part: :re }, Input { sample: 0, part: :im })
   times_i = Routine([:negate(:input(im))], [Output { re: :temporary(0), im: :input(re) }])
-  expect function("f", times_i, [7], :complex, Constants(), :doubles, :in_place).join("\n") == """
+  expect function(in_place, times_i, Constants(), :doubles).join("\n") == """
     void f(double *restrict x_re, double *restrict x_im)
     \{
       const double t0 = -x_im[0];
@@ -97,7 +100,7 @@ test "in place, a copy is the next temporary, and is as wide as the samples" {
 
   precision = Precision { sample_bits: 9, fraction_bits: 3 }
   format = Format.fixed_point(Scaling { precision, multipliers: Map(), widths: [10] })
-  expect function("f", times_i, [7], :complex, Constants(), format, :in_place).join("\n") == """
+  expect function(in_place, times_i, Constants(), format).join("\n") == """
     void f(int32_t *restrict x_re, int32_t *restrict x_im)
     \{
       const int32_t t0 = -x_im[0];  // 10-bit

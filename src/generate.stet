@@ -1,7 +1,7 @@
 // The whole job, from a formula's text to a checked routine and its report.
 import ./accuracy { Reference }
 import ./builder { Samples }
-import ./c_code { Format, FunctionName }
+import ./c_code { Format, FunctionName, Interface }
 import ./channels
 import ./check
 import ./constants { Constants }
@@ -32,20 +32,20 @@ pub data Request {
 
 pub fn source_file(request: Request, take library: Library) -> Text {
   // A routine is only written out after it has matched the direct matrix.
-  claim before c_code.function(_, written, outputs, samples, constants, _, _) {
+  claim before c_code.function(declared, written, constants, _) {
     any check.compare(checked, posed, known, _) returned _ {
       checked == written
-        and posed.channels == outputs
-        and posed.samples == samples
+        and posed.channels == declared.channels
+        and posed.samples == declared.samples
         and identical(known, constants)
     }
   }
 
   // No operation is written out whose result goes unused.
-  claim before c_code.function(_, written, _, _, _, _, _) { written.uses_every_step() }
+  claim before c_code.function(_, written, _, _) { written.uses_every_step() }
 
   // With --fixed, a routine is only written out with widths that hold for samples of that size.
-  claim before c_code.function(_, written, _, _, _, written_as, _) {
+  claim before c_code.function(_, written, _, written_as) {
     if request.fixed is some(goal) {
       written_as is :fixed_point(used)
         and used.is_safe_for(written)
@@ -57,10 +57,10 @@ pub fn source_file(request: Request, take library: Library) -> Text {
 
   // The file is a report and then the code, and the report has the counts of that code's routine.
   claim if succeeds {
-    any c_code.function(name, written, _, _, _, written_as, _) returned lines {
+    any c_code.function(declared, written, _, written_as) returned lines {
       any listing(comments, listed) returned text {
         result == text
-          and listed == written_as.preamble(name, written) + lines
+          and listed == written_as.preamble(declared.name, written) + lines
           and comments.get(1) is some(cost)
           and report.states(cost, written.counts())
       }
@@ -84,10 +84,14 @@ pub fn source_file(request: Request, take library: Library) -> Text {
 
   comments = report.lines(request.formula, problem, checked, conversion)
   format: Format = if conversion is some(fixed) { :fixed_point(fixed.scaling) } else { :doubles }
-  code = c_code.function(
-    request.name, routine, problem.channels, problem.samples, checked.constants, format,
-    request.placement,
-  )
+  interface = Interface {
+    name: request.name,
+    samples: problem.samples,
+    channels: problem.channels,
+    placement: request.placement,
+  }
+
+  code = c_code.function(interface, routine, checked.constants, format)
   listing(comments, format.preamble(request.name, routine) + code)
 }
 
