@@ -8,7 +8,7 @@ import ./hundredths { Hundredths }
 import ./precision { Precision }
 import ./rounding { Rounder }
 import ./routine { Input, Output }
-import ./scaling { Sums }
+import ./quantization { Sums }
 import ./weighted_sum { WeightedSum, unknown_for }
 
 // What each part of each sample is multiplied by, numbered as in a weighted sum.
@@ -54,8 +54,8 @@ pub fn Reference.worst_error(
   var gauge = Gauge { constants: @constants, precision }, worst = Hundredths { count: Nat.zero() }
   for at, output in outputs {
     (re_row, im_row) = @channels[at]
-    re_errors = gauge.errors(scaling.sum_of(output.re, sums), re_row)
-    im_errors = gauge.errors(scaling.sum_of(output.im, sums), im_row)
+    re_errors = gauge.errors(quantization.sum_of(output.re, sums), re_row)
+    im_errors = gauge.errors(quantization.sum_of(output.im, sums), im_row)
     for error in re_errors + im_errors {
       if worst.is_at_most(error) { worst = error }
     }

@@ -13,7 +13,7 @@ fn error_of(text: Str, samples: Samples = :real) -> Text {
 
   var builder = Builder(evaluator.constants)
   routine = expand.routine_for(problem, [], edit builder)
-  (_, sums) = scaling.scale(routine, precision, builder.constants)
+  (_, sums) = quantization.quantize(routine, precision, builder.constants)
   "{Reference(problem, builder.constants).worst_error(routine.outputs, sums, precision)}"
 }
 

@@ -3,7 +3,7 @@ import ./builder { Samples }
 import ./constants { Constants, Real }
 import ./routine { Counts, Input, Operand, Output, Routine, Step }
 import ./precision { Precision, SampleBits }
-import ./scaling { Scaling, multiplier_for }
+import ./quantization { Quantization, multiplier_for }
 import ./storing { Placement, stores_for }
 
 part c_format, c_reading

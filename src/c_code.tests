@@ -59,7 +59,7 @@ test "each kind of step and operand in fixed point" {
   var constants = Constants()
   factor = power_of_ten(1, edit constants).negated()
   routine = each_kind_of_step(factor)
-  format = Format.fixed_point(Scaling {
+  format = Format.fixed_point(Quantization {
     precision: Precision { sample_bits: 9, fraction_bits: 3 },
     multipliers: Map.of_pairs([(factor, Integer.from_int(-80))]),
     widths: [13, 14, 15, 16],
@@ -99,7 +99,7 @@ test "in place, a copy is the next temporary, and is as wide as the samples" {
     """
 
   precision = Precision { sample_bits: 9, fraction_bits: 3 }
-  format = Format.fixed_point(Scaling { precision, multipliers: Map(), widths: [10] })
+  format = Format.fixed_point(Quantization { precision, multipliers: Map(), widths: [10] })
   expect function(in_place, times_i, Constants(), format).join("\n") == """
     void f(int32_t *restrict x_re, int32_t *restrict x_im)
     \{

@@ -1,7 +1,7 @@
 // Everything that's written differently in doubles and in fixed point.
 part of c_code
 
-pub type Format = doubles | fixed_point(Scaling)
+pub type Format = doubles | fixed_point(Quantization)
 
 // The C types of a sample and of any other value, and how to write zero.
 data Spelling { sample_type: Str, value_type: Str, zero: Str }
@@ -9,8 +9,8 @@ data Spelling { sample_type: Str, value_type: Str, zero: Str }
 fn Format.spelling(self) -> Spelling {
   match self {
     :doubles => Spelling { sample_type: "double", value_type: "double", zero: "0.0" }
-    :fixed_point(scaling) => Spelling {
-      sample_type: sample_type(scaling.precision.sample_bits),
+    :fixed_point(quantization) => Spelling {
+      sample_type: sample_type(quantization.precision.sample_bits),
       value_type: "int32_t",
       zero: "0",
     }
@@ -30,10 +30,10 @@ type Origin = step | sample_copy
 fn Format.width_comment(self, number: Size, origin: Origin) -> Text {
   match self {
     :doubles => ""
-    :fixed_point(scaling) => {
+    :fixed_point(quantization) => {
       width: Int = match origin {
-        :step => scaling.widths[number]
-        :sample_copy => scaling.precision.sample_bits
+        :step => quantization.widths[number]
+        :sample_copy => quantization.precision.sample_bits
       }
 
       "  // {width}-bit"
@@ -50,7 +50,8 @@ fn Format.product(
 ) -> Text {
   match self {
     :doubles => "{literal(factor, constants)} * {right}"
-    :fixed_point(scaling) => "{name}_times({multiplier_for(factor, scaling.multipliers)}, {right})"
+    :fixed_point(quantization) =>
+      "{name}_times({multiplier_for(factor, quantization.multipliers)}, {right})"
   }
 }
 
@@ -66,9 +67,9 @@ fn literal(factor: Real, constants: Constants) -> Text {
 pub fn Format.preamble(self, name: FunctionName, routine: Routine) -> List<Text> {
   match self {
     :doubles => []
-    :fixed_point(scaling) => {
+    :fixed_point(quantization) => {
       var lines: List<Text> = ["#include <stdint.h>"]
-      if routine.counts().multiplications > 0 { lines.append(helper(name, scaling.precision)) }
+      if routine.counts().multiplications > 0 { lines.append(helper(name, quantization.precision)) }
       lines
     }
   }

@@ -4,13 +4,13 @@ import ./constants { Constants }
 import ./hundredths { Hundredths }
 import ./precision { FractionBits, Precision, SampleBits, max_fraction_bits }
 import ./routine { Routine }
-import ./scaling { Scaling, TooWide, scale }
+import ./quantization { Quantization, TooWide, quantize }
 
 pub data Goal { sample_bits: SampleBits, fractions: Fractions }
 
 pub type Fractions = bits(FractionBits) | max_error(Hundredths)
 
-pub data Conversion { scaling: Scaling, error: Hundredths }
+pub data Conversion { quantization: Quantization, error: Hundredths }
 
 // `least` is the least error of the conversions that fit, if any did.
 pub data Unreachable { limit: Hundredths, least: Hundredths? }
@@ -33,8 +33,10 @@ pub fn convert(
   reference: Reference,
   constants: Constants,
 ) -> Conversion {
-  claim if succeeds { result.scaling.is_safe_for(routine) }
-  claim if succeeds { result.scaling.precision.sample_bits == goal.sample_bits }
+  claim if succeeds { result.quantization.is_safe_for(routine) }
+  claim if succeeds {
+    result.quantization.precision.sample_bits == goal.sample_bits
+  }
 
   match goal.fractions {
     :bits(fraction_bits) => {
@@ -59,7 +61,7 @@ fn convert_within(
   claim every bits: FractionBits {
     if meets(limit, sample_bits, bits, routine, reference, constants) {
       if succeeds {
-        result.scaling.precision.fraction_bits <= bits
+        result.quantization.precision.fraction_bits <= bits
       } else {
         never (fails Unreachable)
       }
@@ -101,6 +103,6 @@ fn convert_at(
   reference: Reference,
   constants: Constants,
 ) -> Conversion {
-  (scaling, sums) = scale(routine, precision, constants)
-  Conversion { scaling, error: reference.worst_error(routine.outputs, sums, precision) }
+  (quantization, sums) = quantize(routine, precision, constants)
+  Conversion { quantization, error: reference.worst_error(routine.outputs, sums, precision) }
 }

@@ -83,7 +83,12 @@ pub fn source_file(request: Request, take library: Library) -> Text {
   conversion = in_fixed_point(request.fixed, routine, problem, checked.constants)
 
   comments = report.lines(request.formula, problem, checked, conversion)
-  format: Format = if conversion is some(fixed) { :fixed_point(fixed.scaling) } else { :doubles }
+  format: Format = if conversion is some(fixed) {
+    :fixed_point(fixed.quantization)
+  } else {
+    :doubles
+  }
+
   interface = Interface {
     name: request.name,
     samples: problem.samples,

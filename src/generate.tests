@@ -6,7 +6,7 @@ import ./formulas { Number }
 import ./precision { FractionBits, SampleBits }
 import ./printed { Run, Variables }
 import ./rounding
-import ./scaling { TooWide }
+import ./quantization { TooWide }
 
 pub fn source_for(
   formula: Str,

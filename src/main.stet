@@ -13,7 +13,7 @@ import ./generate { Request }
 import ./hundredths { Hundredths }
 import ./library { Library }
 import ./precision { FractionBits, SampleBits }
-import ./scaling { TooWide }
+import ./quantization { TooWide }
 import ./search { Tries }
 import ./syntax { Mistake }
 

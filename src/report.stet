@@ -103,9 +103,9 @@ fn describe_doubles(agreement: Agreement) -> Text {
 }
 
 fn describe_fixed_point(conversion: Conversion) -> List<Text> {
-  Precision { sample_bits, fraction_bits } = conversion.scaling.precision
+  Precision { sample_bits, fraction_bits } = conversion.quantization.precision
   var value_bits: Int = sample_bits
-  for width in conversion.scaling.widths { value_bits = max(value_bits, width) }
+  for width in conversion.quantization.widths { value_bits = max(value_bits, width) }
   [
     "Fixed point: {sample_bits}-bit samples, {fraction_bits}-bit fractions, {value_bits}-bit values",
     "  error for any samples: at most {conversion.error}",

@@ -7,7 +7,7 @@ import ./routine { Operand, Routine, Step }
 import ./terms { fits }
 import ./weighted_sum { Unknowns, WeightedSum }
 
-part scaled_running
+part fixed_point_semantics
 
 const max_bits = 32
 
@@ -16,7 +16,7 @@ pub type Width = Int where 1 <= it <= max_bits
 // Each constant's K: the whole number that stands for it.
 pub type Multipliers = Map<Real, Integer>
 
-pub data Scaling { precision: Precision, multipliers: Multipliers, widths: List<Width> }
+pub data Quantization { precision: Precision, multipliers: Multipliers, widths: List<Width> }
 
 // The weighted sums of some temporaries, by their numbers.
 pub type Sums = Map<Size, Frozen<WeightedSum>>
@@ -35,7 +35,11 @@ pub TooWide is Shown {
 }
 
 // Also returns the sums of the temporaries that the outputs read.
-pub fn scale(routine: Routine, precision: Precision, constants: Constants) -> (Scaling, Sums) {
+pub fn quantize(
+  routine: Routine,
+  precision: Precision,
+  constants: Constants,
+) -> (Quantization, Sums) {
   claim if succeeds {
     result.0.precision == precision and result.0.is_safe_for(routine)
   }
@@ -68,7 +72,7 @@ pub fn scale(routine: Routine, precision: Precision, constants: Constants) -> (S
     for earlier in last_reads[number] { _ = sums.swap_remove(earlier) }
   }
 
-  (Scaling { precision, multipliers, widths }, sums)
+  (Quantization { precision, multipliers, widths }, sums)
 }
 
 fn multipliers_for(routine: Routine, precision: Precision, constants: Constants) -> Multipliers {

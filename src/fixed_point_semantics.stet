@@ -1,8 +1,8 @@
 // What a fixed-point routine computes, in whole numbers of any size. This is only for claims.
-part of scaling
+part of quantization
 
 // Whether every K fits in 32 bits, and every temporary in its width for any samples in range.
-pub spec fn Scaling.is_safe_for(self, routine: Routine) -> Bool {
+pub spec fn Quantization.is_safe_for(self, routine: Routine) -> Bool {
   @widths.size == routine.steps.size
     and (every step in routine.steps { has_narrow_multiplier(step, @multipliers) })
     and every run: Run {
