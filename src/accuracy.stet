@@ -76,8 +76,9 @@ type Gauge {
 fn Gauge.errors(edit self, sum: WeightedSum, row: [Real]) -> List<Hundredths> {
   // A part that the sum leaves out has a weight of zero.
   var is_overweighted = row.map(constant => constant.is_negative)
-  for term in sum.samples {
-    is_overweighted[term.unknown] = @is_at_least(term.weight, sum.shift, row[term.unknown])
+  for coefficient in sum.samples {
+    is_overweighted[coefficient.unknown] =
+      @is_at_least(coefficient.weight, sum.shift, row[coefficient.unknown])
   }
 
   (low, high) = (@precision.least_sample(), @precision.greatest_sample())
@@ -110,8 +111,8 @@ fn Gauge.difference(
   take roundings: Integer,
 ) -> List<Exact> {
   var computed = roundings
-  for term in sum.samples {
-    computed = computed.add(term.weight.mul_int(samples[term.unknown]))
+  for coefficient in sum.samples {
+    computed = computed.add(coefficient.weight.mul_int(samples[coefficient.unknown]))
   }
 
   // Exact arithmetic is slow, so the samples that share a constant are added up first.

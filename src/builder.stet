@@ -2,21 +2,21 @@
 //
 // A multiplication is put off until something needs its result. So factors in a row become one, a
 // factor of zero or one costs nothing, a sign is absorbed by the next addition, and a factor that
-// terms share is applied once to their sum. No step is ever made twice.
+// the parts of a sum share is applied once to their sum. No step is ever made twice.
 import ./constants { Complex, Constants, Magnitude, Real, complex_one, complex_zero, one, zero }
 import ./routine { Input, Operand, Output, Routine, Step }
 
 // A real value, `factor` times `operand`.
-data Term { factor: Real, operand: Operand }
+data Multiple { factor: Real, operand: Operand }
 
-const no_term = Term { factor: zero, operand: :zero }
+const no_multiple = Multiple { factor: zero, operand: :zero }
 
-fn Term.is_zero(self) -> Bool { @factor == zero }
+fn Multiple.is_zero(self) -> Bool { @factor == zero }
 
-fn Term.negated(self) -> Term { Term { ..self, factor: @factor.negated() } }
+fn Multiple.negated(self) -> Multiple { Multiple { ..self, factor: @factor.negated() } }
 
 // A complex value, `factor` times (re + i·im).
-pub type Signal { factor: Complex = complex_one, re: Term, im: Term }
+pub type Signal { factor: Complex = complex_one, re: Multiple, im: Multiple }
 
 pub fn Signal.is_zero(self) -> Bool { @factor == complex_zero or (@re.is_zero() and @im.is_zero()) }
 
@@ -25,7 +25,7 @@ pub spec fn Signal.is_untouched(self) -> Bool {
   @factor == complex_one and @re.is_untouched() and @im.is_untouched()
 }
 
-spec fn Term.is_untouched(self) -> Bool {
+spec fn Multiple.is_untouched(self) -> Bool {
   @factor == zero or (@factor == one and @operand is :input(_))
 }
 
@@ -34,10 +34,10 @@ pub type Samples = real | complex
 pub fn sample(index: Size, samples: Samples) -> Signal {
   claim result.is_untouched()
 
-  re = Term { factor: one, operand: :input(Input { sample: index, part: :re }) }
+  re = Multiple { factor: one, operand: :input(Input { sample: index, part: :re }) }
   im = match samples {
-    :real => no_term
-    :complex => Term { factor: one, operand: :input(Input { sample: index, part: :im }) }
+    :real => no_multiple
+    :complex => Multiple { factor: one, operand: :input(Input { sample: index, part: :im }) }
   }
 
   Signal { re, im }
@@ -63,13 +63,16 @@ pub fn Builder.settle(edit self, signal: Signal) -> Signal {
 // Products by the factors' real and imaginary parts are added up apart. That way two sums with
 // conjugate factors, like channels k and n - k of a transform, share all but their last steps.
 pub fn Builder.sum(edit self, signals: [Signal]) -> Signal {
-  var re_re = List<Term>(), im_im = List<Term>(), re_im = List<Term>(), im_re = List<Term>()
+  var re_re = List<Multiple>()
+  var im_im = List<Multiple>()
+  var re_im = List<Multiple>()
+  var im_re = List<Multiple>()
   for signal in signals {
     (re, im) = @constants.parts(signal.factor)
-    re_re.push(@scale_term(re, signal.re))
-    im_im.push(@scale_term(im, signal.im))
-    re_im.push(@scale_term(re, signal.im))
-    im_re.push(@scale_term(im, signal.re))
+    re_re.push(@scale_multiple(re, signal.re))
+    im_im.push(@scale_multiple(im, signal.im))
+    re_im.push(@scale_multiple(re, signal.im))
+    im_re.push(@scale_multiple(im, signal.re))
   }
 
   (a, b, c, d) = (@add_all(re_re), @add_all(im_im), @add_all(re_im), @add_all(im_re))
@@ -99,30 +102,30 @@ pub fn Builder.finish(edit self, signals: [Signal]) -> Routine {
   Routine(replace(edit @steps, []), outputs).pruned()
 }
 
-fn Builder.scale_term(edit self, factor: Real, term: Term) -> Term {
-  if factor == zero or term.is_zero() { return no_term }
-  Term { ..term, factor: @constants.real_product(factor, term.factor) }
+fn Builder.scale_multiple(edit self, factor: Real, multiple: Multiple) -> Multiple {
+  if factor == zero or multiple.is_zero() { return no_multiple }
+  Multiple { ..multiple, factor: @constants.real_product(factor, multiple.factor) }
 }
 
-// Terms whose factors differ only in sign are added first, so that they share a multiplication.
-fn Builder.add_all(edit self, terms: [Term]) -> Term {
-  var groups = Map<Magnitude, Term>()
-  for term in terms {
-    if term.is_zero() { continue }
-    edit group = groups.get_or_insert(term.factor.magnitude, no_term)
-    group = @add(group, term)
+// Multiples whose factors differ only in sign are added first, so that they share a multiplication.
+fn Builder.add_all(edit self, multiples: [Multiple]) -> Multiple {
+  var groups = Map<Magnitude, Multiple>()
+  for multiple in multiples {
+    if multiple.is_zero() { continue }
+    edit group = groups.get_or_insert(multiple.factor.magnitude, no_multiple)
+    group = @add(group, multiple)
   }
 
-  var total = no_term
+  var total = no_multiple
   for _, group in groups { total = @add(total, group) }
   total
 }
 
-fn Builder.add(edit self, left: Term, right: Term) -> Term {
+fn Builder.add(edit self, left: Multiple, right: Multiple) -> Multiple {
   if left.is_zero() { return right }
   if right.is_zero() { return left }
   if left.operand == right.operand {
-    return Term { ..left, factor: @constants.real_sum(left.factor, right.factor) }
+    return Multiple { ..left, factor: @constants.real_sum(left.factor, right.factor) }
   }
 
   if left.factor.abs() != right.factor.abs() {
@@ -132,35 +135,38 @@ fn Builder.add(edit self, left: Term, right: Term) -> Term {
 
   if left.factor == right.factor {
     swapped = @results.get(:add(right.operand, left.operand))
-    if swapped is some(operand) { return Term { ..left, operand } }
-    return Term { ..left, operand: @result_of(:add(left.operand, right.operand)) }
+    if swapped is some(operand) { return Multiple { ..left, operand } }
+    return Multiple { ..left, operand: @result_of(:add(left.operand, right.operand)) }
   }
 
   (positive, negative) = if left.factor.is_negative { (right, left) } else { (left, right) }
   swapped = @results.get(:subtract(negative.operand, positive.operand))
-  if swapped is some(operand) { return Term { ..negative, operand } }
-  Term { ..positive, operand: @result_of(:subtract(positive.operand, negative.operand)) }
+  if swapped is some(operand) { return Multiple { ..negative, operand } }
+  Multiple { ..positive, operand: @result_of(:subtract(positive.operand, negative.operand)) }
 }
 
 // Returns the same value, with a factor of 1 or -1.
-fn Builder.multiplied(edit self, term: Term) -> Term {
-  proved require not term.is_zero()
+fn Builder.multiplied(edit self, multiple: Multiple) -> Multiple {
+  proved require not multiple.is_zero()
 
-  if term.factor.abs() == one { return term }
-  operand = @result_of(:multiply(term.factor.abs(), term.operand))
-  Term { factor: one.negated_if(term.factor.is_negative), operand }
+  if multiple.factor.abs() == one { return multiple }
+  operand = @result_of(:multiply(multiple.factor.abs(), multiple.operand))
+  Multiple { factor: one.negated_if(multiple.factor.is_negative), operand }
 }
 
 // An output has no later addition to absorb its sign, so its last step does that where it can.
-fn Builder.signed_value(edit self, term: Term) -> Operand {
-  if term.is_zero() { return :zero }
-  if term.factor == one { return term.operand }
-  if term.factor.abs() != one { return @result_of(:multiply(term.factor, term.operand)) }
-  if term.operand is :temporary(number) and @steps[number] is :subtract(left, right) {
+fn Builder.signed_value(edit self, multiple: Multiple) -> Operand {
+  if multiple.is_zero() { return :zero }
+  if multiple.factor == one { return multiple.operand }
+  if multiple.factor.abs() != one {
+    return @result_of(:multiply(multiple.factor, multiple.operand))
+  }
+
+  if multiple.operand is :temporary(number) and @steps[number] is :subtract(left, right) {
     return @result_of(:subtract(right, left))
   }
 
-  @result_of(:negate(term.operand))
+  @result_of(:negate(multiple.operand))
 }
 
 fn Builder.result_of(edit self, step: Step) -> Operand {

@@ -4,7 +4,7 @@ import ./constants { Constants, Real }
 import ./precision { Precision }
 import ./rounding { Rounder }
 import ./routine { Operand, Routine, Step }
-import ./terms { fits }
+import ./linear_form { fits }
 import ./weighted_sum { Unknowns, WeightedSum }
 
 part fixed_point_semantics
@@ -57,7 +57,7 @@ pub fn quantize(
     }
 
     if step is :multiply(factor, _) {
-      needed = terms.signed_bits(multiplier_for(factor, multipliers))
+      needed = linear_form.signed_bits(multiplier_for(factor, multipliers))
       if needed > max_bits { fail TooWide.multiplier(number, needed) }
       proof big.power_of_two_is_shift(needed - 1)
     }

@@ -2,11 +2,15 @@
 import big { Integer, power }
 import ./precision { Precision }
 import ./routine { Input }
-import ./terms { Range, Term, total }
+import ./linear_form { Range, Coefficient, total }
 
-// All the terms, added up and divided by 2^shift. A rounding has its step's number, and is counted
-// in the constants' last place, so it's a whole number from -half to half.
-pub data WeightedSum { samples: List<Term> = [], roundings: List<Term> = [], shift: Size = 0 }
+// The two linear forms, added up and divided by 2^shift. A rounding has its step's number, and is
+// counted in the constants' last place, so it's a whole number from -half to half.
+pub data WeightedSum {
+  samples: List<Coefficient> = [],
+  roundings: List<Coefficient> = [],
+  shift: Size = 0,
+}
 
 // A value for each unknown. This is only for claims.
 pub data Unknowns { samples: List<Int>, roundings: List<Int> }
@@ -33,7 +37,9 @@ pub fn of_input(input: Input) -> WeightedSum {
     result.comes_to(unknowns.samples.get(unknown_for(input)) else 0, unknowns)
   }
 
-  WeightedSum { samples: [Term { unknown: unknown_for(input), weight: Integer.from_int(1) }] }
+  WeightedSum {
+    samples: [Coefficient { unknown: unknown_for(input), weight: Integer.from_int(1) }],
+  }
 }
 
 pub fn WeightedSum.plus(self, other: WeightedSum) -> WeightedSum { @plus_multiple(1, other) }
@@ -53,8 +59,8 @@ fn WeightedSum.plus_multiple(self, count: Int, other: WeightedSum) -> WeightedSu
   a = Integer.from_int(1).shl(shift - @shift)
   b = Integer.from_int(count).shl(shift - other.shift)
   WeightedSum {
-    samples: terms.combined(a, @samples, b, other.samples),
-    roundings: terms.combined(a, @roundings, b, other.roundings),
+    samples: linear_form.combined(a, @samples, b, other.samples),
+    roundings: linear_form.combined(a, @roundings, b, other.roundings),
     shift,
   }
 }
@@ -75,11 +81,11 @@ pub fn WeightedSum.times(
 
   proof big.exponents_add(2, @shift, precision.fraction_bits)
   proof big.power_of_two_is_shift(precision.fraction_bits)
-  var roundings = terms.scaled(multiplier, @roundings)
+  var roundings = linear_form.scaled(multiplier, @roundings)
   is_whole = multiplier.magnitude.low_bits(precision.fraction_bits).is_zero()
   prove is_whole == (multiplier.value() % precision.one() == 0)
   if not is_whole {
-    roundings.push(Term { unknown: step, weight: Integer.from_int(1).shl(@shift) })
+    roundings.push(Coefficient { unknown: step, weight: Integer.from_int(1).shl(@shift) })
   }
 
   prove every values: List<Int> {
@@ -89,7 +95,7 @@ pub fn WeightedSum.times(
   }
 
   WeightedSum {
-    samples: terms.scaled(multiplier, @samples),
+    samples: linear_form.scaled(multiplier, @samples),
     roundings,
     shift: @shift + precision.fraction_bits,
   }
@@ -97,7 +103,7 @@ pub fn WeightedSum.times(
 
 // Returns what the roundings can add up to, before the division by 2^shift.
 pub fn WeightedSum.rounding_range(self, precision: Precision) -> Range {
-  terms.range(@roundings, -precision.half(), precision.half())
+  linear_form.range(@roundings, -precision.half(), precision.half())
 }
 
 // Returns the whole numbers between the sum's least and greatest values.
@@ -106,7 +112,7 @@ pub fn WeightedSum.range(self, precision: Precision) -> Range {
     if unknowns.are_in_range(precision) and @comes_to(x, unknowns) { result.has(x) }
   }
 
-  samples = terms.range(@samples, precision.least_sample(), precision.greatest_sample())
+  samples = linear_form.range(@samples, precision.least_sample(), precision.greatest_sample())
   roundings = @rounding_range(precision)
   Range {
     least: samples.least.add(roundings.least).neg().shr(@shift).neg(),

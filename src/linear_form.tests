@@ -1,10 +1,10 @@
 fn whole(number: Int) -> Integer { Integer.from_int(number) }
 
-fn sum(pairs: [(Size, Int)]) -> List<Term> {
-  pairs.map(((unknown, weight)) => Term { unknown, weight: whole(weight) })
+fn sum(pairs: [(Size, Int)]) -> List<Coefficient> {
+  pairs.map(((unknown, weight)) => Coefficient { unknown, weight: whole(weight) })
 }
 
-test "like terms are collected, and the others stay in order" {
+test "an unknown's weights are added up, and the others stay in order" {
   (left, right) = (sum([(0, 1), (2, 5), (7, 1)]), sum([(1, 1), (2, 3), (8, -1)]))
   expect combined(whole(2), left, whole(-3), right)
     == sum([(0, 2), (1, -3), (2, 1), (7, 2), (8, 3)])

@@ -1,8 +1,8 @@
-// Sums of unknowns with whole weights. Their terms are sorted by unknown, with one for each at
-// most.
+// A linear form is a sum of unknowns with whole weights. It's a list of coefficients that's sorted
+// by unknown, with one for each at most.
 import big { Integer, power }
 
-pub data Term { unknown: Size, weight: Integer }
+pub data Coefficient { unknown: Size, weight: Integer }
 
 // Both ends are included.
 pub data Range { least: Integer, greatest: Integer }
@@ -10,30 +10,35 @@ pub data Range { least: Integer, greatest: Integer }
 pub spec fn Range.has(self, number: Int) -> Bool { @least.value() <= number <= @greatest.value() }
 
 // An unknown that isn't given a value is zero.
-pub spec fn total(terms: [Term], values: [Int]) -> Int {
-  last = terms.last() else return 0
-  total(terms[..terms.size - 1], values) + last.weight.value() * (values.get(last.unknown) else 0)
+pub spec fn total(form: [Coefficient], values: [Int]) -> Int {
+  last = form.last() else return 0
+  total(form[..form.size - 1], values) + last.weight.value() * (values.get(last.unknown) else 0)
 }
 
 pub spec fn fits(number: Int, bits: Int) -> Bool {
   -power(2, bits - 1) <= number < power(2, bits - 1)
 }
 
-pub fn scaled(factor: Integer, terms: [Term]) -> List<Term> {
+pub fn scaled(factor: Integer, form: [Coefficient]) -> List<Coefficient> {
   claim every values: List<Int> {
-    total(result, values) == factor.value() * total(terms, values)
+    total(result, values) == factor.value() * total(form, values)
   }
 
-  combined(factor, terms, factor, [])
+  combined(factor, form, factor, [])
 }
 
-// Returns `a` times `left` plus `b` times `right`, with like terms collected.
-pub fn combined(a: Integer, left: [Term], b: Integer, right: [Term]) -> List<Term> {
+// Returns `a` times `left` plus `b` times `right`, with each unknown's weights added up.
+pub fn combined(
+  a: Integer,
+  left: [Coefficient],
+  b: Integer,
+  right: [Coefficient],
+) -> List<Coefficient> {
   claim every values: List<Int> {
     total(result, values) == a.value() * total(left, values) + b.value() * total(right, values)
   }
 
-  var sum = List<Term>(), i = 0, j = 0
+  var sum = List<Coefficient>(), i = 0, j = 0
   while i < left.size or j < right.size {
     invariant 0 <= i <= left.size and 0 <= j <= right.size
     invariant every values: List<Int> {
@@ -42,14 +47,14 @@ pub fn combined(a: Integer, left: [Term], b: Integer, right: [Term]) -> List<Ter
     }
 
     if j == right.size or (i < left.size and left[i].unknown < right[j].unknown) {
-      sum.push(Term { unknown: left[i].unknown, weight: a.mul(left[i].weight) })
+      sum.push(Coefficient { unknown: left[i].unknown, weight: a.mul(left[i].weight) })
       i += 1
     } else if i == left.size or right[j].unknown < left[i].unknown {
-      sum.push(Term { unknown: right[j].unknown, weight: b.mul(right[j].weight) })
+      sum.push(Coefficient { unknown: right[j].unknown, weight: b.mul(right[j].weight) })
       j += 1
     } else {
       weight = a.mul(left[i].weight).add(b.mul(right[j].weight))
-      sum.push(Term { unknown: left[i].unknown, weight })
+      sum.push(Coefficient { unknown: left[i].unknown, weight })
       i += 1
       j += 1
     }
@@ -59,27 +64,27 @@ pub fn combined(a: Integer, left: [Term], b: Integer, right: [Term]) -> List<Ter
 }
 
 // Returns the sum's range when each unknown can be anything from `low` to `high`.
-pub fn range(terms: [Term], low: Int, high: Int) -> Range {
+pub fn range(form: [Coefficient], low: Int, high: Int) -> Range {
   claim every values: List<Int> {
     if low <= 0 <= high and values.all(value => low <= value <= high) {
-      result.has(total(terms, values))
+      result.has(total(form, values))
     }
   }
 
   var positive = Integer.from_int(0), negative = Integer.from_int(0)
-  for at, term in terms {
+  for at, coefficient in form {
     invariant every values: List<Int> {
       if low <= 0 <= high and values.all(value => low <= value <= high) {
         positive.value() * low + negative.value() * high
-          <= total(terms[..at], values)
+          <= total(form[..at], values)
           <= positive.value() * high + negative.value() * low
       }
     }
 
-    if term.weight.negative {
-      negative = negative.add(term.weight)
+    if coefficient.weight.negative {
+      negative = negative.add(coefficient.weight)
     } else {
-      positive = positive.add(term.weight)
+      positive = positive.add(coefficient.weight)
     }
   }
 
