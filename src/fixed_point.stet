@@ -4,7 +4,7 @@ import ./constants { Constants }
 import ./hundredths { Hundredths }
 import ./precision { FractionBits, Precision, SampleBits, max_fraction_bits }
 import ./routine { Routine }
-import ./quantization { Quantization, TooWide, quantize }
+import ./quantization { Quantization, TooWide, max_bits, quantize }
 
 pub data Goal { sample_bits: SampleBits, fractions: Fractions }
 
@@ -20,7 +20,7 @@ pub Unreachable is Shown {
     reason = if @least is some(error) {
       "the least error is {error}"
     } else {
-      "a temporary or a constant always needs more than 32 bits"
+      "a temporary or a constant always needs more than {max_bits} bits"
     }
 
     "--max-error {@limit} can't be met: with 1 to {max_fraction_bits} fraction bits, {reason}"

@@ -9,7 +9,7 @@ import ./weighted_sum { Unknowns, WeightedSum }
 
 part fixed_point_semantics
 
-const max_bits = 32
+pub const max_bits = 32
 
 pub type Width = Int where 1 <= it <= max_bits
 
