@@ -6,9 +6,9 @@ import ./exact { Exact }
 import ./expand { Problem }
 import ./hundredths { Hundredths }
 import ./precision { Precision }
+import ./quantization { Sums }
 import ./rounding { Rounder }
 import ./routine { Input, Output }
-import ./quantization { Sums }
 import ./weighted_sum { WeightedSum, unknown_for }
 
 // What each part of each sample is multiplied by, numbered as in a weighted sum.

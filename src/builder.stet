@@ -2,7 +2,7 @@
 //
 // A multiplication is put off until something needs its result. So factors in a row become one, a
 // factor of zero or one costs nothing, a sign is absorbed by the next addition, and a factor that
-// the parts of a sum share is applied once to their sum. No step is ever made twice.
+// the parts of a sum share is applied once to the sum. No step is ever made twice.
 import ./constants { Complex, Constants, Magnitude, Real, complex_one, complex_zero, one, zero }
 import ./routine { Input, Operand, Output, Routine, Step }
 

@@ -1,9 +1,9 @@
 // Writes a routine as a C function, with one operation on each line.
 import ./builder { Samples }
 import ./constants { Constants, Real }
-import ./routine { Counts, Input, Operand, Output, Routine, Step }
 import ./precision { Precision, SampleBits }
 import ./quantization { Quantization, multiplier_for }
+import ./routine { Counts, Input, Operand, Output, Routine, Step }
 import ./storing { Placement, stores_for }
 
 part c_format, c_reading
@@ -172,7 +172,8 @@ fn sample_copy(number: Size, input: Input, format: Format) -> Text {
 }
 
 fn declaration(number: Size, value: Str, origin: Origin, format: Format) -> Text {
-  "  const {format.spelling().value_type} t{number} = {value};{format.width_comment(number, origin)}"
+  comment = format.width_comment(number, origin)
+  "  const {format.spelling().value_type} t{number} = {value};{comment}"
 }
 
 fn store(at: Size, output: Output, channel: Size, format: Format, placement: Placement) -> Text {

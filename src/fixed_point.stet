@@ -3,8 +3,8 @@ import ./accuracy { Reference }
 import ./constants { Constants }
 import ./hundredths { Hundredths }
 import ./precision { FractionBits, Precision, SampleBits, max_fraction_bits }
-import ./routine { Routine }
 import ./quantization { Quantization, TooWide, max_bits, quantize }
+import ./routine { Routine }
 
 pub data Goal { sample_bits: SampleBits, fractions: Fractions }
 

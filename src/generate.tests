@@ -5,8 +5,8 @@ import ./exact
 import ./formulas { Number }
 import ./precision { FractionBits, SampleBits }
 import ./printed { Run, Variables }
-import ./rounding
 import ./quantization { TooWide }
+import ./rounding
 
 pub fn source_for(
   formula: Str,

@@ -1,10 +1,10 @@
 // Gives a routine whole numbers for its constants, and a width for each temporary.
 import big { Integer }
 import ./constants { Constants, Real }
+import ./linear_form { fits }
 import ./precision { Precision }
 import ./rounding { Rounder }
 import ./routine { Operand, Routine, Step }
-import ./linear_form { fits }
 import ./weighted_sum { Unknowns, WeightedSum }
 
 part fixed_point_semantics

@@ -1,8 +1,8 @@
 // A fixed-point value, as an exact sum of the samples' parts and of the roundings that led to it.
 import big { Integer, power }
+import ./linear_form { Coefficient, Range, total }
 import ./precision { Precision }
 import ./routine { Input }
-import ./linear_form { Range, Coefficient, total }
 
 // The two linear forms, added up and divided by 2^shift. A rounding has its step's number, and is
 // counted in the constants' last place, so it's a whole number from -half to half.
