@@ -27,7 +27,6 @@ Rules 1 to 7 hold for fixed-point routines too, with the exact comparison made b
 - A wrong rule stops the run, even if the search wouldn't have chosen it. A rule that applies to nothing in the formula only has its names checked.
 
 ### Cost
-- Additions, multiplications and negations weigh alike, and a subtraction counts as an addition. Loads, stores and the sign of a constant are free.
 - The order of the channels may change the cost, so long as a permutation makes no operation of its own. With `--real`, `diag(1 - i, w(8, 7)) * matrix([[1 + i, -i], [i - 1, 1]])` takes 5 operations, and 6 after `perm(1, 0)` or with `--channels 1,0`.
 - Stages of additions don't cancel, so `F(4) * F(4) / 4` takes 40 operations although it multiplies out to a permutation.
 - `A / c` is `(1 / c) * A`, so `F(5) / sqrt(7)` gives the routine for `sqrt(7) / 7 * F(5)`. Scaling the samples, as in `F(5) * (sqrt(7) / 7)`, can cost more or less.
@@ -40,10 +39,8 @@ Rules 1 to 7 hold for fixed-point routines too, with the exact comparison made b
 - No size is refused for being slow, so a huge one runs until time, memory or the stack runs out. `--tries` doesn't limit the time that it takes to check every breakdown.
 
 ### The printed routine
-- Routines are C99, with real and imaginary parts in separate arrays.
 - `--name` refuses only C99's keywords and what isn't an identifier. Names that C reserves, such as `sin`, `__func__` and `int32_t`, are left to the compiler.
 - Without `--fixed`, constants are printed as the nearest double. One that would be printed as zero or infinity is refused.
-- The error in doubles is an absolute figure, and the search ignores it.
 - If the cheapest routine gives infinity or NaN for a unit input, it's refused, and no dearer one is printed in its place.
 - A formula that's refused in doubles is refused with `--fixed` too, with the same message. That includes a constant that's too small for a double, though its K would be 0.
 - Of the numbers that need more than 32 bits, the refusal names the one on the earliest line, and a line's K comes before its temporary.

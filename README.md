@@ -1,9 +1,12 @@
 # fftgen
 
-fftgen turns a matrix formula for a small Fourier transform into straight-line C. It tries a bounded number of ways to break the formula down, simplifies each, and drops the work for channels that you don't want. It then compares the cheapest routine with the direct matrix on each unit input, in exact arithmetic, and prints it.
+fftgen writes small, fast C routines that split samples into frequency channels. It's made for the signal team at a radio telescope. You give it a matrix formula, such as a Fourier transform, and it prints straight-line C with as few operations as it can find. It checks every routine against the formula before printing it.
 
-Build it with `stet build -o tmp/fftgen`.
+## A first routine
 
+Build the program, and then ask for channels 0 and 1 of a Fourier transform of four real samples:
+
+    $ stet build -o tmp/fftgen
     $ tmp/fftgen 'F(4)' --real --channels 0,1
     // F(4): 4 real samples to 2 channels
     // Cost: 5 operations (5 additions, 0 multiplications, 0 negations)
@@ -23,6 +26,18 @@ Build it with `stet build -o tmp/fftgen`.
       y_re[1] = t1; y_im[1] = t3;  // channel 1
     }
 
+The routine is C99, and it keeps real and imaginary parts in separate arrays. It reads the samples from `x_re`, and from `x_im` too if they're complex, and stores the channels in `y_re` and `y_im`. The comments above it are the report:
+
+- **The first line** repeats the formula, and says how many samples go in and how many channels come out.
+- **Cost** counts the routine's operations on real numbers, which all weigh alike. A subtraction counts as an addition, and loads, stores and the sign of a constant are free. There's no work here for channels 2 and 3, since they weren't asked for.
+- **Search** says how many *breakdowns* were tried. A breakdown is one way of writing the formula as simpler factors, by [rules](#rules). fftgen simplifies the arithmetic of each, and keeps the routine with the fewest operations, or in a tie the one with fewer multiplications. "With none left to try" means that it didn't have to stop at `--tries`. The lines below name the rule that won for each transform that had a choice.
+- **Check** says that the routine equals the *direct matrix*, which is the formula multiplied out with no rules. They're compared in exact arithmetic on each *unit input*, which has a 1 in one sample, or an i if the samples are complex, and 0 in the others.
+- **The last line** gives the largest absolute error on those inputs when the routine is run in doubles. It's only reported, however large it is, and the search ignores it.
+
+## Options
+
+The command is `fftgen FORMULA [OPTIONS]`, and it prints to standard output.
+
 | Option | Meaning |
 |-|-|
 | `-c`, `--channels 0,4..7` | Compute only these channels. They're stored side by side, in this order. |
@@ -36,13 +51,79 @@ Build it with `stet build -o tmp/fftgen`.
 | `--fraction-bits Q` | With `--fixed`, give constants Q fraction bits, from 1 to 30 (15 by default). |
 | `--max-error E` | In place of `--fraction-bits`, use the smallest Q that fits and whose error is at most E, such as `0` or `0.75`. |
 
-It exits with 1 for a mistake in a formula or a rule, for numbers that don't fit in doubles or in fixed point, or for a `--max-error` that can't be met. It exits with 2 for a bad option or an unreadable file, 3 if output was lost, and 4 if its own routine fails the comparison.
+When something goes wrong, the exit code says what kind of thing it was:
 
-`F(64)` takes a fraction of a second, `F(256)` about 3 seconds, `F(512)` about 20, and `F(1024)` about 150 seconds and 800 MB. Rader's rule makes some primes slow for their size, up to about 9 seconds for `F(43)`. A filter between two such transforms can take two or three minutes. `--fixed` adds about a tenth to a plain transform, but can double or triple the time of a filter bank with 512 taps. `--max-error` may try all 30 values of Q, which takes `F(256)` to about 6 seconds.
+| Code | Meaning |
+|-|-|
+| 1 | A formula or a rule has a mistake, a number doesn't fit in doubles or in fixed point, or `--max-error` can't be met. |
+| 2 | An option is bad, or a file can't be read. |
+| 3 | Some of the output was lost. |
+| 4 | fftgen's own routine failed the check, which is a bug in fftgen. |
 
-Dividing by `sqrt(n)` is as quick as multiplying by it. **Other arithmetic on roots of a large prime order may take minutes and gigabytes,** as a product of two diagonals of `w(10007, j)` around a transform does. `sqrt(n)` is made of roots of order n or 4n, so that includes `sqrt(100003)^2`.
+## Formulas
+
+A formula is a matrix that multiplies the column of samples, so its rightmost factor acts first. Everything is numbered from 0.
+
+| Write | For |
+|-|-|
+| `F(n)` | the Fourier transform, with entries `w(n, row * column)` and no scaling |
+| `L(n, k)`, `T(n, m)` | the [stride permutation and twiddle factors](src/standard/transforms.rules) |
+| `I(n)`, `O(rows, columns)` | identity and zero matrices |
+| `A * B`, `2 * A`, `A / 8`, `kron(A, B, ...)` | products, scaling and Kronecker products |
+| `matrix([[1, 1], [1, -1]])`, `blocks([[A, B], [C, D]])` | a matrix given by rows of numbers, or of blocks |
+| `diag(1, -i, A, ...)` | numbers or blocks down the diagonal |
+| `perm(0, 2, 1, 3)` | the permutation that takes the samples in this order |
+| `w(n, k)`, `i`, `sqrt(n)`, `1.5e-3` | exact constants, where `w(n, k)` is e^(-2πik/n) and n is a positive whole number |
+| `+ - * / ^`, `== !=`, `re(z)`, `im(z)`, `sum(...)` | arithmetic on numbers |
+| `%`, `< <= > >=`, `gcd(a, b)`, `is_prime(n)`, `primitive_root(p)` | more for whole numbers |
+| `[1, 2]`, `0..7`, `[k for j in 0..7 if j != 3 let k = j * j]` | lists, where a range includes both ends |
+
+The second argument of `L` and `T` has to divide the first, so `L(6, 2)` is allowed and `L(6, 4)` is refused. In `diag`, `perm`, `kron` and `sum`, a list stands for its items. `#` starts a comment, which runs to the next LF or CR.
+
+## Rules
+
+A rule file defines transforms, and says how they can be broken down. A rule offers one breakdown for each way of satisfying its `for`, `if` and `let` clauses.
+
+    transform Inverse(n) = perm([-j % n for j in 0..n - 1]) * F(n) / n
+
+    rule cooley_tukey: F(n) for k in 2..n - 1 if n % k == 0 let m = n / k
+      => kron(F(k), I(m)) * T(n, m) * kron(I(k), F(m)) * L(n, k)
+
+    rule by_hand: F(4) => kron(F(2), I(2)) * diag(1, 1, 1, -i) * kron(I(2), F(2)) * L(4, 2)
+
+A transform with no parameters is written with no parentheses. After this definition, a formula can use it as in `kron(H, H)`:
+
+    transform H = matrix([[1, 1], [1, -1]])
+
+In a rule's patterns, a new name such as `n` matches any argument, and anything else has to equal its argument. The pattern `i` means the constant, unless the transform's definition names that parameter `i`.
+
+A transform's definition is always a candidate too. The [standard rules](src/standard/breakdowns.rules) are written in the same language, and include split radix, prime factors, Cooley-Tukey, and Rader's rule for primes from 13 to 43. There's also an example of a filter bank:
+
+    tmp/fftgen 'Bank(16, 4)' --rules examples/filter_bank.rules --real --channels 2..5 --name bank
+
+Two things can make a routine dearer than it might be, even "with none left to try":
+- **Uses of one transform share a breakdown.** So the halves of `diag(F(17), F(17)) --channels 1,17..33` are cheaper if you generate them separately.
+- **Inside its own rule, a transform is left as its definition unless it's smaller.** So a rule `G(n, -1) => perm(...) * G(n, 1)` gets none of the rules for `G(n, 1)`, and the report doesn't say so.
+
+### Breakdowns that are passed over
+
+**A breakdown is passed over if, with it, a routine can't be built and checked within these limits:**
+- No number may need a root of unity of an order above 2,147,483,647.
+- If the routine uses a breakdown with roots that its transform lacks, as Rader's rule has, the check may handle 600 million terms of exact sums, or 5,000 for each operation that it has run if that's more. That's a count and not a time, so it's the same on any machine.
+
+fftgen finds out by trying. When a limit is hit, it searches again without the breakdowns that could be the cause, and lets each back that can be. Each search has the whole of `--tries`, and the report is about the last one that worked:
+
+    $ tmp/fftgen 'F(19) * diag([w(2^24, 12347 * j) for j in 0..18])'
+    ...
+    // Search: the cheapest of 2 breakdowns, with some passed over
+    //   F(19) by symmetry
+    //   passed over for F(19): rule rader
+
+A definition is never passed over, so a matrix that's itself beyond the limit on orders is refused. A rule or a routine that's found wrong stops the run.
 
 ## Fixed point
+
+With `--fixed B`, the routine works in whole numbers, on samples of B bits:
 
     $ tmp/fftgen 'F(3)' --real --channels 0,1 --fixed 12
     // F(3): 3 real samples to 2 channels
@@ -87,6 +168,8 @@ The printed code assumes this of its compiler:
 
 ## In place
 
+With `--in-place`, the routine stores the channels where the samples were:
+
     $ tmp/fftgen 'diag(1, i) * perm(1, 0)' --in-place
     // diag(1, i) * perm(1, 0): 2 complex samples to 2 channels
     // Cost: 1 operation (0 additions, 0 multiplications, 1 negation)
@@ -110,88 +193,39 @@ The search, the operations, the report and the refusals are the same as without 
 
 **An in-place routine saves arrays, but not stack.** All of the arithmetic comes before the stores, so the results wait in temporaries.
 
-## Formulas
+## Time and memory
 
-A formula is a matrix that multiplies the column of samples, so its rightmost factor acts first. Everything is numbered from 0.
+`F(64)` takes a fraction of a second, `F(256)` about 3 seconds, `F(512)` about 20, and `F(1024)` about 150 seconds and 800 MB. Rader's rule makes some primes slow for their size, up to about 9 seconds for `F(43)`. A filter between two such transforms can take two or three minutes. `--fixed` adds about a tenth to a plain transform, but can double or triple the time of a filter bank with 512 taps. `--max-error` may try all 30 values of Q, which takes `F(256)` to about 6 seconds.
 
-| Write | For |
-|-|-|
-| `F(n)` | the Fourier transform, with entries `w(n, row * column)` and no scaling |
-| `L(n, k)`, `T(n, m)` | the [stride permutation and twiddle factors](src/standard/transforms.rules) |
-| `I(n)`, `O(rows, columns)` | identity and zero matrices |
-| `A * B`, `2 * A`, `A / 8`, `kron(A, B, ...)` | products, scaling and Kronecker products |
-| `matrix([[1, 1], [1, -1]])`, `blocks([[A, B], [C, D]])` | a matrix given by rows of numbers, or of blocks |
-| `diag(1, -i, A, ...)` | numbers or blocks down the diagonal |
-| `perm(0, 2, 1, 3)` | the permutation that takes the samples in this order |
-| `w(n, k)`, `i`, `sqrt(n)`, `1.5e-3` | exact constants, where `w(n, k)` is e^(-2πik/n) and n is a positive whole number |
-| `+ - * / ^`, `== !=`, `re(z)`, `im(z)`, `sum(...)` | arithmetic on numbers |
-| `%`, `< <= > >=`, `gcd(a, b)`, `is_prime(n)`, `primitive_root(p)` | more for whole numbers |
-| `[1, 2]`, `0..7`, `[k for j in 0..7 if j != 3 let k = j * j]` | lists, where a range includes both ends |
+Dividing by `sqrt(n)` is as quick as multiplying by it. **Other arithmetic on roots of a large prime order may take minutes and gigabytes,** as a product of two diagonals of `w(10007, j)` around a transform does. `sqrt(n)` is made of roots of order n or 4n, so that includes `sqrt(100003)^2`.
 
-In `diag`, `perm`, `kron` and `sum`, a list stands for its items. `#` starts a comment, which runs to the next LF or CR.
-
-## Rules
-
-A rule file defines transforms, and says how they can be broken down. A rule offers one breakdown for each way of satisfying its `for`, `if` and `let` clauses.
-
-    transform Inverse(n) = perm([-j % n for j in 0..n - 1]) * F(n) / n
-
-    rule cooley_tukey: F(n) for k in 2..n - 1 if n % k == 0 let m = n / k
-      => kron(F(k), I(m)) * T(n, m) * kron(I(k), F(m)) * L(n, k)
-
-    rule by_hand: F(4) => kron(F(2), I(2)) * diag(1, 1, 1, -i) * kron(I(2), F(2)) * L(4, 2)
-
-In a rule's patterns, a new name such as `n` matches any argument, and anything else has to equal its argument. The pattern `i` means the constant, unless the transform's definition names that parameter `i`.
-
-A transform's definition is always a candidate too. The [standard rules](src/standard/breakdowns.rules) are written in the same language, and include split radix, prime factors, Cooley-Tukey, and Rader's rule for primes from 13 to 43. There's also an example of a filter bank:
-
-    tmp/fftgen 'Bank(16, 4)' --rules examples/filter_bank.rules --real --channels 2..5 --name bank
-
-Two things can make a routine dearer than it might be, even "with none left to try":
-- **Uses of one transform share a breakdown.** So the halves of `diag(F(17), F(17)) --channels 1,17..33` are cheaper if you generate them separately.
-- **Inside its own rule, a transform is left as its definition unless it's smaller.** So a rule `G(n, -1) => perm(...) * G(n, 1)` gets none of the rules for `G(n, 1)`, and the report doesn't say so.
-
-### Breakdowns that are passed over
-
-**A breakdown is passed over if, with it, a routine can't be built and checked within these limits:**
-- No number may need a root of unity of an order above 2,147,483,647.
-- If the routine uses a breakdown with roots that its transform lacks, as Rader's rule has, the check may handle 600 million terms of exact sums, or 5,000 for each operation that it has run if that's more. That's a count and not a time, so it's the same on any machine.
-
-fftgen finds out by trying. When a limit is hit, it searches again without the breakdowns that could be the cause, and lets each back that can be. Each search has the whole of `--tries`, and the report is about the last one that worked:
-
-    $ tmp/fftgen 'F(19) * diag([w(2^24, 12347 * j) for j in 0..18])'
-    ...
-    // Search: the cheapest of 2 breakdowns, with some passed over
-    //   F(19) by symmetry
-    //   passed over for F(19): rule rader
-
-A definition is never passed over, so a matrix that's itself beyond the limit on orders is refused. A rule or a routine that's found wrong stops the run.
-
-## What you can rely on
+## What's proved and what's only tested
 
 The simplifier and the rules aren't proved right. Instead, **every run checks its routine** against the direct matrix, in exact arithmetic: in each requested channel, for a 1 in each sample and an i in each complex one. Those answers also have to be finite in doubles. It's proved that no routine is printed without passing this check. The check is made before constants are rounded to doubles or to fixed point, and the reported error in doubles has no limit. Every run also checks each breakdown that a rule offers against its transform's definition, or else passes it over.
 
-These rules are proved, as far as each one says. `stet prove --list-claims` lists the claims behind them.
+These rules are proved, as far as each one says. `stet prove` proves them, and with `--list-claims` it lists the claims behind them.
 
 - **Counts.** The reported additions, multiplications and negations are exactly those in the function's body, and the total is their sum.
 - **Temporaries.** Each is assigned once, before it's used. Every run checks the order of the steps, and it's proved that the printed lines keep to it.
 - **Unwanted work.** Removing it doesn't change how any requested channel is computed, and no operation is left whose result is unused.
 - **Zero and one.** A constant counts as 0, 1 or -1 only by its exact form, never by rounding, and nothing is multiplied by one that does. Another constant can still round to `1.0`, or to a K of 0. It's only tested that every way of writing a number gives the same exact form.
-- **Permutations.** Products and Kronecker products of permutations take no operations, so long as any rule that breaks them down uses only those too. It's only tested that `perm`, `I` and `L` are read as permutations, and that one is free beside other factors or when it's written with `matrix`, `blocks` or `diag`. The order of the channels can still change the cost, as NOTES.md shows.
-- **The search.** Each search keeps to its limit on tries, and picks the cheapest routine that it built: the one with the fewest operations, and then the fewest multiplications. Which breakdowns it tries or passes over, and that the first of equal routines wins, are only tested.
+- **Permutations.** Products and Kronecker products of permutations take no operations, so long as any rule that breaks them down uses only those too. It's only tested that `perm`, `I` and `L` are read as permutations, and that one is free beside other factors or when it's written with `matrix`, `blocks` or `diag`. The order of the channels can still change the cost, as [NOTES.md](NOTES.md#cost) shows.
+- **The search.** Each search keeps to its limit on tries, and picks the cheapest routine that it built, which is the one with the fewest operations, and then the fewest multiplications. Which breakdowns it tries or passes over, and that the first of equal routines wins, are only tested.
 - **Widths.** For any samples in range, each temporary of a fixed-point routine fits the width on its line. No width or K needs more than 32 bits. It's only tested that K is the nearest whole number, and that no width is larger than it should be.
 - **`--max-error`.** No Q that fits and meets E is passed over for a larger one, going by the errors that fftgen works out. **The error bound itself is only tested,** with or without this option: that the chosen Q meets E, and that no output is further from the direct matrix's answer than the report says.
 - **In place.** Each channel gets the value that it would in separate arrays, and the positions after the last channel are left as they were. Every run checks that a routine for real samples never reads `x_im`. It's only tested that no copy is needless, and that the report and the refusals don't change.
 
 All of these rules also rest on things that are only tested:
-- **Reading your request.** That's reading the formula, the rule files and the options, such as `--channels`, `--tries` and `--in-place`, and passing them on to the proved code. It's also only tested that a valid request isn't refused.
-- **The arithmetic.** That's the exact arithmetic, multiplying the formula out, and running the routine's steps for the check.
-- **The rest of the output.** That's the digits of a double, the function's heading, the fixed-point helper, every line of the report but the cost, and sending the text to standard output. It's also only tested that the printed routine is the one that the search picked, and that the compiled C does what the proofs describe.
+- **Reading your request.** This covers reading the formula, the rule files and the options, such as `--channels`, `--tries` and `--in-place`, and passing them on to the proved code. It's also only tested that a valid request isn't refused.
+- **The arithmetic.** This covers the exact arithmetic, multiplying the formula out, and running the routine's steps for the check.
+- **The rest of the output.** This covers the digits of a double, the function's heading, the fixed-point helper, every line of the report but the cost, and sending the text to standard output. It's also only tested that the printed routine is the one that the search picked, and that the compiled C does what the proofs describe.
 
-The routine and the direct matrix share the reading of the formula and the exact arithmetic, so the check can't see a slip in either. These tests judge them separately:
+The routine and the direct matrix share the reading of the formula and the exact arithmetic, so the check can't see a slip in either. These tests judge them separately, and `stet test --scripts` runs them:
 - src/generate.tests makes up formulas, reads and runs the printed C, and compares it with a model of the language in floats. It also recounts the operations, and measures the reported error again. In fixed point, it tries the widths and the error on extreme samples. It compares in-place routines with ordinary ones, as test/compiled.py does in compiled C.
 - src/exact.tests decides by cyclotomic polynomials which sums of roots are 0, 1 or -1.
 - test/printed.py recounts the operations and checks the temporaries in the built program's output, up to `F(256)`. test/compiled.py compiles the same routines, and compares their answers with a separately computed transform. Only that script needs a C compiler, and it's skipped if there's none.
 - test/fixed.py works out each K, width, error and refusal again by a plain model, up to `F(256)`. test/compiled.py checks that the compiled fixed-point routines give exactly that model's answers.
 
 slow/filters.py runs the filters and mixers of prime sizes up to 43, and checks their costs and times. It takes about ten minutes, so run it by hand.
+
+[NOTES.md](NOTES.md) has the rules that must always hold, and the finer points that this page leaves out.
