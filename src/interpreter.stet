@@ -1,7 +1,7 @@
 // Runs a routine's steps on a unit input, both exactly and in floats.
 import ./constants { Constants }
 import ./exact { Exact }
-import ./routine { Input, Operand, Routine }
+import ./routine { Input, LastReaders, Operand, Routine }
 import ./work { Meter, WorkLimit }
 
 const i = exact.imaginary_unit()
@@ -15,13 +15,13 @@ data Value { exact: Exact, rounded: F64 }
 pub type Interpreter {
   routine: read Routine,
   constants: read Constants,
-  last_reads: List<List<Size>>,
+  last_readers: LastReaders,
   meter: Meter,
 }
 
 // The limit is on all of the interpreter's runs together.
 pub fn Interpreter.new(routine: Routine, constants: Constants, limit: WorkLimit?) -> Interpreter {
-  Interpreter { routine, constants, last_reads: routine.last_reads(), meter: Meter(limit) }
+  Interpreter { routine, constants, last_readers: routine.last_readers(), meter: Meter(limit) }
 }
 
 pub spec fn Interpreter.runs(self, routine: Routine, constants: Constants) -> Bool {
@@ -66,7 +66,9 @@ fn Interpreter.run(edit self, unit: Input) -> List<Value> {
     values.push(value)
 
     // A value can have thousands of terms, so keeping them all could take gigabytes.
-    for number in @last_reads[at] { values[slot(:temporary(number), unit)].exact = exact.zero }
+    @last_readers.release_after(at, number => {
+      values[slot(:temporary(number), unit)].exact = exact.zero
+    })
   }
 
   values

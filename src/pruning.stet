@@ -130,8 +130,8 @@ fn Routine.needed_steps(self) -> List<Bool> {
   is_needed
 }
 
-fn mark(edit is_marked: [Bool], operand: Operand) {
-  if operand is :temporary(number) { is_marked[number] = true }
+fn mark(edit is_needed: [Bool], operand: Operand) {
+  if operand is :temporary(number) { is_needed[number] = true }
 }
 
 fn Operand.renumbered(self, new_numbers: [Size]) -> Operand {

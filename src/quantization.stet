@@ -45,7 +45,7 @@ pub fn quantize(
   }
 
   multipliers = multipliers_for(routine, precision, constants)
-  last_reads = routine.last_reads()
+  last_readers = routine.last_readers()
   var widths = List<Width>(), sums = Sums()
   for number, step in routine.steps {
     invariant widths.size == number
@@ -69,7 +69,7 @@ pub fn quantize(
     sums[number] = Frozen.of(sum)
 
     // A large routine's sums would take gigabytes if they were all kept.
-    for earlier in last_reads[number] { _ = sums.swap_remove(earlier) }
+    last_readers.release_after(number, earlier => { _ = sums.swap_remove(earlier) })
   }
 
   (Quantization { precision, multipliers, widths }, sums)

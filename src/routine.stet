@@ -57,23 +57,31 @@ pub fn Routine.new(take steps: List<Step>, take outputs: List<Output>) -> Routin
   Routine { steps, outputs }
 }
 
-// For each step, the temporaries that nothing reads after it, not even an output.
-pub fn Routine.last_reads(self) -> List<List<Size>> {
-  var is_read_later = List.filled(@steps.size, false)
-  for output in @outputs {
-    mark(edit is_read_later, output.re)
-    mark(edit is_read_later, output.im)
-  }
+// For each temporary, the last step that reads it. The outputs count as one step after the others.
+pub type LastReaders { steps: [Step], readers: List<Size> }
 
-  var last_reads = List.filled(@steps.size, List<Size>())
-  for at, step in reverse @steps {
+pub fn Routine.last_readers(self) -> LastReaders {
+  var readers = List<Size>.filled(@steps.size, 0)
+  for at, step in @steps {
     for operand in [step.operands().0, step.operands().1] {
-      if operand is :temporary(number) and not is_read_later[number] { last_reads[at].push(number) }
-      mark(edit is_read_later, operand)
+      if operand is :temporary(number) { readers[number] = at }
     }
   }
 
-  last_reads
+  for output in @outputs {
+    for operand in [output.re, output.im] {
+      if operand is :temporary(number) { readers[number] = @steps.size }
+    }
+  }
+
+  LastReaders { steps: @steps, readers }
+}
+
+// Calls `release` once with each temporary that step `at` is the last to read.
+pub fn LastReaders.release_after(self, at: Size, release: fn(Size)) {
+  (left, right) = @steps[at].operands()
+  if left is :temporary(number) and @readers[number] == at { release(number) }
+  if right != left and right is :temporary(number) and @readers[number] == at { release(number) }
 }
 
 pub fn Routine.reads_imaginary_part(self) -> Bool {

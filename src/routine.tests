@@ -3,6 +3,16 @@ import ./constants
 const x: Operand = :input(Input { sample: 0, part: :re })
 const y: Operand = :input(Input { sample: 0, part: :im })
 
+// The temporaries that are released after each step.
+fn Routine.released(self) -> List<List<Size>> {
+  readers = @last_readers()
+  List.filled_by(@steps.size, at => {
+    var numbers = List<Size>()
+    readers.release_after(at, number => numbers.push(number))
+    numbers
+  })
+}
+
 test "a temporary's last reader is a later step, or else the outputs" {
   steps: List<Step> = [
     :negate(x),
@@ -10,13 +20,13 @@ test "a temporary's last reader is a later step, or else the outputs" {
     :add(:temporary(1), :temporary(0)),
     :negate(:temporary(2)),
   ]
-  expect Routine(steps, [Output { re: :temporary(3), im: :temporary(1) }]).last_reads()
+  expect Routine(steps, [Output { re: :temporary(3), im: :temporary(1) }]).released()
     == [[], [], [0], [2]]
 }
 
-test "a temporary that a step reads twice is listed once" {
+test "a temporary that a step reads twice is released once" {
   steps: List<Step> = [:negate(x), :add(:temporary(0), :temporary(0))]
-  expect Routine(steps, [Output { re: :temporary(1), im: :zero }]).last_reads() == [[], [0]]
+  expect Routine(steps, [Output { re: :temporary(1), im: :zero }]).released() == [[], [0]]
 }
 
 test "pruning drops a chain of unwanted steps, and keeps what's needed indirectly" {
