@@ -47,7 +47,7 @@ fn located<T>(at: Location, work: fn() -> T fails Mistake | Misuse | OrderTooLar
     match failure {
       Mistake(mistake) => fail mistake
       Misuse(cause) => fail at.mistake(cause.message)
-      OrderTooLarge(cause) if cause.trail.is_empty() => fail OrderTooLarge { trail: ["{at}"] }
+      OrderTooLarge(cause) if cause.place is none => fail cause.inside("{at}")
       OrderTooLarge(cause) => fail cause
     }
   }
@@ -116,7 +116,7 @@ fn Evaluator.call(edit self, at: Location, name: Str, arguments: [Value]) -> Val
   :matrix(@transform(call, definition) catch failure {
     match failure {
       Mistake(mistake) => fail at.mistake("in {call}: {mistake}")
-      OrderTooLarge(cause) => fail OrderTooLarge { trail: ["{at}", "in {call}"] + cause.trail }
+      OrderTooLarge(cause) => fail cause.inside("{at}: in {call}")
     }
   })
 }

@@ -20,13 +20,20 @@ pub type Exact {
 }
 
 // The roots in one number have no common order that's a Positive. If the number is in a formula or
-// a rule, `trail` has the locations and calls that led to it, from the outermost in.
-pub data OrderTooLarge { trail: List<Text> = [] }
+// a rule, `place` has the locations and calls that led to it. It's behind a pointer because all the
+// arithmetic can fail with this, and a larger failure slows it down.
+pub data OrderTooLarge { place: Frozen<Text>? = none }
+
+// Puts `outer` before any place that's already known.
+pub fn OrderTooLarge.inside(self, outer: Str) -> OrderTooLarge {
+  place: Text = if @place is some(inner) { "{outer}: {inner.value}" } else { outer }
+  OrderTooLarge { place: Frozen.of(place) }
+}
 
 pub OrderTooLarge is Shown {
   fn text(self) -> Text {
     reason = "a constant needs a root of unity of an order above {integers.max_positive}"
-    (@trail + [reason]).join(": ")
+    if @place is some(place) { "{place.value}: {reason}" } else { reason }
   }
 }
 

@@ -125,7 +125,7 @@ test "a sum that's nearly a multiple of a square root has its own inverse" {
   expect number.inverse()?.times(number) == one
 }
 
-expect root(1 << 30, 1).times(root(3, 1)) fails OrderTooLarge { trail: [] }
+expect root(1 << 30, 1).times(root(3, 1)) fails OrderTooLarge { place: none }
 expect "{root(8, 1).real_part()}" == "(w(8, 1) - w(8, 3))/2"
 expect whole(-6).inverse().map(number => "{number}") == "-1/6"
 expect whole(0).inverse() is none
